@@ -1,0 +1,3 @@
+// Groups alarms whose tolerance windows overlap into the fewest wake-ups.
+
+pub module
