@@ -1,3 +1,114 @@
 // Groups alarms whose tolerance windows overlap into the fewest wake-ups.
+//
+// Add each alarm with the earliest and the latest time that would do. Sleep until `next_wake`, and
+// then call `next_event` until it returns none. The package never reads a clock or sleeps itself.
 
 pub module
+
+import ./tournament { Tournament, no_key }
+
+// A reading of the caller's clock, in any unit. The clock mustn't wrap around.
+pub type Tick = Int where it >= 0
+
+// How many alarms a table holds, from 1 to 65,536.
+pub type Capacity = tournament.Capacity
+
+// The times at which an alarm may fire, including both ends.
+pub data Window { earliest: Tick, latest: Tick }
+
+// The chore is the caller's own value, which says what to do when the alarm fires.
+pub data Alarm<Chore: Plain> { chore: Chore, window: Window }
+
+pub type Event<Chore: Plain> =
+  // The time is inside the alarm's window.
+  | fired(Alarm<Chore>)
+  // The caller overslept, and the window has closed.
+  | missed(Alarm<Chore>)
+
+pub table Refusal | reason: Str {
+  full            | "the alarm table is full"
+  backward_window | "the window closes before it opens"
+  window_passed   | "the window has already closed"
+}
+
+Refusal is Shown {
+  fn text(self) -> Text { @reason }
+}
+
+type Slot<Chore: Plain> { alarm: Alarm<Chore>? }
+
+pub type Planner<Chore: Plain> {
+  slots: List<Slot<Chore>>,
+  // vacant[size..] is a stack of the empty slots, whose top comes first.
+  vacant: List<u16>,
+  // These order the slots by the two ends of their alarms' windows.
+  openings: Tournament,
+  deadlines: Tournament,
+  // How many alarms are waiting.
+  pub readonly size: Size,
+}
+
+// Makes an empty table. No other call allocates.
+pub fn Planner.new(capacity: Capacity) -> Planner<Chore> {
+  Planner {
+    slots: List.filled(capacity, Slot<Chore> { alarm: none }),
+    vacant: List.filled_by(capacity, index => u16(index)),
+    openings: Tournament.new(capacity),
+    deadlines: Tournament.new(capacity),
+    size: 0,
+  }
+}
+
+pub fn Planner.capacity(self) -> Size { @slots.size }
+
+// Adds an alarm, whose window may already be open. A refusal changes nothing.
+pub fn Planner.add(edit self, alarm: Alarm<Chore>, now: Tick) fails Refusal {
+  if alarm.refusal(now) is some(refusal) { fail refusal }
+  if @size == @capacity() { fail :full }
+
+  index = @vacant[@size]
+  @size += 1
+  @schedule(index, alarm)
+}
+
+// Returns the soonest deadline, which is when to wake up, or none if the table is empty. Ask again
+// after any change.
+pub fn Planner.next_wake(self) -> Tick? {
+  alarm = try @slots[@deadlines.winner()].alarm
+  alarm.window.latest
+}
+
+// Takes one alarm whose window has opened, or returns none if it's time to go back to sleep. Pass
+// the same `now` throughout a wake-up.
+pub fn Planner.next_event(edit self, now: Tick) -> Event<Chore>? {
+  // Chores take time, so an alarm that's at its deadline goes ahead of those that could wait.
+  urgent = @deadlines.winner()
+  is_urgent_open = @slots[urgent].alarm is some(soonest) and soonest.window.earliest <= now
+  index = if is_urgent_open { urgent } else { @openings.winner() }
+
+  alarm = try @slots[index].alarm
+  if now < alarm.window.earliest { return none }
+  @release(index)
+  if now <= alarm.window.latest { :fired(alarm) } else { :missed(alarm) }
+}
+
+// Says why an alarm couldn't be honored, even if there were room for it.
+fn Alarm.refusal(self, now: Tick) -> Refusal? {
+  if @window.latest < @window.earliest { return :backward_window }
+  if @window.latest < now { return :window_passed }
+  none
+}
+
+fn Planner.schedule(edit self, index: u16, alarm: Alarm<Chore>) {
+  @slots[index].alarm = alarm
+  @openings.set(index, u64(alarm.window.earliest))
+  @deadlines.set(index, u64(alarm.window.latest))
+}
+
+fn Planner.release(edit self, index: u16) {
+  @slots[index].alarm = none
+  @openings.set(index, no_key)
+  @deadlines.set(index, no_key)
+  @size -= 1
+  @vacant[@size] = index
+}

@@ -1,0 +1,75 @@
+fn once(chore: Char, earliest: Tick, latest: Tick) -> Alarm<Char> {
+  Alarm { chore, window: Window { earliest, latest } }
+}
+
+// Runs a wake-up, and lists its events in order, as in "a b missed:c".
+fn wake(edit planner: Planner<Char>, now: Tick) -> Text {
+  var events = List<Text>()
+  while planner.next_event(now) is some(event) {
+    events.push(match event {
+      :fired(alarm) => "{alarm.chore}"
+      :missed(alarm) => "missed:{alarm.chore}"
+    })
+  }
+
+  events.join(" ")
+}
+
+test "an empty table has nothing to wake up for" {
+  var planner = Planner<Char>.new(4)
+  expect planner.next_wake() is none and planner.next_event(Int.max_value()) is none
+}
+
+test "alarms whose windows overlap share a wake-up" {
+  var planner = Planner<Char>.new(4)
+  planner.add(once('a', 10, 30), 0)
+  planner.add(once('b', 15, 20), 0)
+  planner.add(once('c', 21, 40), 0)
+  expect planner.next_wake() == 20 and wake(edit planner, 20) == "b a"
+  expect planner.next_wake() == 40 and wake(edit planner, 40) == "c"
+  expect planner.next_wake() is none and planner.size == 0
+}
+
+test "a window includes both of its ends, and nothing beyond them" {
+  (now, events) = each((9, ""), (10, "a"), (20, "a"), (21, "missed:a"))
+  var planner = Planner<Char>.new(1)
+  planner.add(once('a', 10, 20), 0)
+  expect wake(edit planner, now) == events
+  expect wake(edit planner, now) == ""
+}
+
+test "an alarm that's at its deadline goes first" {
+  var planner = Planner<Char>.new(3)
+  planner.add(once('a', 0, 50), 0)
+  planner.add(once('b', 25, 25), 0)
+  planner.add(once('c', 20, 20), 0)
+  expect wake(edit planner, 20) == "c a"
+}
+
+test "a full table refuses a newcomer until an alarm has fired" {
+  var planner = Planner<Char>.new(2)
+  planner.add(once('a', 1, 1), 0)
+  planner.add(once('b', 5, 5), 0)
+  expect planner.add(once('c', 0, 0), 0) fails :full
+  expect wake(edit planner, 1) == "a"
+  planner.add(once('d', 5, 6), 1)
+  expect wake(edit planner, 5) == "b d"
+}
+
+test "a window that can't be met is refused" {
+  var planner = Planner<Char>.new(1)
+  expect planner.add(once('a', 9, 8), 0) fails :backward_window
+  expect planner.add(once('a', 5, 8), 9) fails :window_passed
+  planner.add(once('a', 5, 9), 9)
+  expect wake(edit planner, 9) == "a"
+}
+
+test "an alarm at the clock's last tick isn't mistaken for an empty slot" {
+  var planner = Planner<Char>.new(4)
+  planner.add(once('a', 0, 0), 0)
+  planner.add(once('z', Int.max_value(), Int.max_value()), 0)
+  expect wake(edit planner, 0) == "a"
+  expect planner.next_wake() == Int.max_value() and wake(edit planner, Int.max_value()) == "z"
+}
+
+expect "{Refusal.full}" == "the alarm table is full"
