@@ -19,14 +19,21 @@ pub data Window { earliest: Tick, latest: Tick }
 // The chore is the caller's own value, which says what to do when the alarm fires.
 pub data Alarm<Chore: Plain> { chore: Chore, window: Window }
 
+// Refers to an alarm until it's over or cancelled, and to nothing ever after. Nothing ties it to
+// one planner, so use it only with the one that it came from.
+pub type Handle { index: u16, generation: Int }
+
+Handle is Equal
+
 pub type Event<Chore: Plain> =
   // The time is inside the alarm's window.
-  | fired(Alarm<Chore>)
+  | fired(Handle, Alarm<Chore>)
   // The caller overslept, and the window has closed.
-  | missed(Alarm<Chore>)
+  | missed(Handle, Alarm<Chore>)
 
 pub table Refusal | reason: Str {
   full            | "the alarm table is full"
+  stale_handle    | "the alarm is over or was cancelled"
   backward_window | "the window closes before it opens"
   window_passed   | "the window has already closed"
 }
@@ -35,7 +42,9 @@ Refusal is Shown {
   fn text(self) -> Text { @reason }
 }
 
-type Slot<Chore: Plain> { alarm: Alarm<Chore>? }
+// The generation counts the alarms that have left this slot. It has 63 bits so that it never has to
+// wrap around, which would revive old handles.
+type Slot<Chore: Plain> { generation: Int, alarm: Alarm<Chore>? }
 
 pub type Planner<Chore: Plain> {
   slots: List<Slot<Chore>>,
@@ -51,7 +60,7 @@ pub type Planner<Chore: Plain> {
 // Makes an empty table. No other call allocates.
 pub fn Planner.new(capacity: Capacity) -> Planner<Chore> {
   Planner {
-    slots: List.filled(capacity, Slot<Chore> { alarm: none }),
+    slots: List.filled(capacity, Slot<Chore> { generation: 0, alarm: none }),
     vacant: List.filled_by(capacity, index => u16(index)),
     openings: Tournament.new(capacity),
     deadlines: Tournament.new(capacity),
@@ -61,14 +70,37 @@ pub fn Planner.new(capacity: Capacity) -> Planner<Chore> {
 
 pub fn Planner.capacity(self) -> Size { @slots.size }
 
+// Returns the alarm that's waiting under this handle, or none if the handle is stale.
+pub fn Planner.get(self, handle: Handle) -> Alarm<Chore>? {
+  slot = try @slots.get(handle.index)
+  if slot.generation == handle.generation { slot.alarm } else { none }
+}
+
 // Adds an alarm, whose window may already be open. A refusal changes nothing.
-pub fn Planner.add(edit self, alarm: Alarm<Chore>, now: Tick) fails Refusal {
+pub fn Planner.add(edit self, alarm: Alarm<Chore>, now: Tick) -> Handle fails Refusal {
   if alarm.refusal(now) is some(refusal) { fail refusal }
   if @size == @capacity() { fail :full }
 
   index = @vacant[@size]
   @size += 1
   @schedule(index, alarm)
+  @handle_at(index)
+}
+
+// Removes an alarm. Returns false, and changes nothing, if it was already over or cancelled.
+pub fn Planner.cancel(edit self, handle: Handle) -> Bool {
+  if @get(handle) is none { return false }
+  @release(handle.index)
+  true
+}
+
+// Gives an alarm a new window. It keeps its handle and its slot, so this works in a full table too.
+// A refusal changes nothing.
+pub fn Planner.move(edit self, handle: Handle, window: Window, now: Tick) fails Refusal {
+  alarm = @get(handle) else fail :stale_handle
+  moved = Alarm { ..alarm, window }
+  if moved.refusal(now) is some(refusal) { fail refusal }
+  @schedule(handle.index, moved)
 }
 
 // Returns the soonest deadline, which is when to wake up, or none if the table is empty. Ask again
@@ -79,7 +111,7 @@ pub fn Planner.next_wake(self) -> Tick? {
 }
 
 // Takes one alarm whose window has opened, or returns none if it's time to go back to sleep. Pass
-// the same `now` throughout a wake-up.
+// the same `now` throughout a wake-up. Alarms may be added, moved and cancelled between calls.
 pub fn Planner.next_event(edit self, now: Tick) -> Event<Chore>? {
   // Chores take time, so an alarm that's at its deadline goes ahead of those that could wait.
   urgent = @deadlines.winner()
@@ -88,8 +120,9 @@ pub fn Planner.next_event(edit self, now: Tick) -> Event<Chore>? {
 
   alarm = try @slots[index].alarm
   if now < alarm.window.earliest { return none }
+  handle = @handle_at(index)
   @release(index)
-  if now <= alarm.window.latest { :fired(alarm) } else { :missed(alarm) }
+  if now <= alarm.window.latest { :fired(handle, alarm) } else { :missed(handle, alarm) }
 }
 
 // Says why an alarm couldn't be honored, even if there were room for it.
@@ -97,6 +130,10 @@ fn Alarm.refusal(self, now: Tick) -> Refusal? {
   if @window.latest < @window.earliest { return :backward_window }
   if @window.latest < now { return :window_passed }
   none
+}
+
+fn Planner.handle_at(self, index: u16) -> Handle {
+  Handle { index, generation: @slots[index].generation }
 }
 
 fn Planner.schedule(edit self, index: u16, alarm: Alarm<Chore>) {
@@ -107,6 +144,7 @@ fn Planner.schedule(edit self, index: u16, alarm: Alarm<Chore>) {
 
 fn Planner.release(edit self, index: u16) {
   @slots[index].alarm = none
+  @slots[index].generation += 1
   @openings.set(index, no_key)
   @deadlines.set(index, no_key)
   @size -= 1

@@ -7,8 +7,8 @@ fn wake(edit planner: Planner<Char>, now: Tick) -> Text {
   var events = List<Text>()
   while planner.next_event(now) is some(event) {
     events.push(match event {
-      :fired(alarm) => "{alarm.chore}"
-      :missed(alarm) => "missed:{alarm.chore}"
+      :fired(_, alarm) => "{alarm.chore}"
+      :missed(_, alarm) => "missed:{alarm.chore}"
     })
   }
 
@@ -22,9 +22,9 @@ test "an empty table has nothing to wake up for" {
 
 test "alarms whose windows overlap share a wake-up" {
   var planner = Planner<Char>.new(4)
-  planner.add(once('a', 10, 30), 0)
-  planner.add(once('b', 15, 20), 0)
-  planner.add(once('c', 21, 40), 0)
+  _ = planner.add(once('a', 10, 30), 0)
+  _ = planner.add(once('b', 15, 20), 0)
+  _ = planner.add(once('c', 21, 40), 0)
   expect planner.next_wake() == 20 and wake(edit planner, 20) == "b a"
   expect planner.next_wake() == 40 and wake(edit planner, 40) == "c"
   expect planner.next_wake() is none and planner.size == 0
@@ -33,26 +33,26 @@ test "alarms whose windows overlap share a wake-up" {
 test "a window includes both of its ends, and nothing beyond them" {
   (now, events) = each((9, ""), (10, "a"), (20, "a"), (21, "missed:a"))
   var planner = Planner<Char>.new(1)
-  planner.add(once('a', 10, 20), 0)
+  _ = planner.add(once('a', 10, 20), 0)
   expect wake(edit planner, now) == events
   expect wake(edit planner, now) == ""
 }
 
 test "an alarm that's at its deadline goes first" {
   var planner = Planner<Char>.new(3)
-  planner.add(once('a', 0, 50), 0)
-  planner.add(once('b', 25, 25), 0)
-  planner.add(once('c', 20, 20), 0)
+  _ = planner.add(once('a', 0, 50), 0)
+  _ = planner.add(once('b', 25, 25), 0)
+  _ = planner.add(once('c', 20, 20), 0)
   expect wake(edit planner, 20) == "c a"
 }
 
 test "a full table refuses a newcomer until an alarm has fired" {
   var planner = Planner<Char>.new(2)
-  planner.add(once('a', 1, 1), 0)
-  planner.add(once('b', 5, 5), 0)
+  _ = planner.add(once('a', 1, 1), 0)
+  _ = planner.add(once('b', 5, 5), 0)
   expect planner.add(once('c', 0, 0), 0) fails :full
   expect wake(edit planner, 1) == "a"
-  planner.add(once('d', 5, 6), 1)
+  _ = planner.add(once('d', 5, 6), 1)
   expect wake(edit planner, 5) == "b d"
 }
 
@@ -60,16 +60,69 @@ test "a window that can't be met is refused" {
   var planner = Planner<Char>.new(1)
   expect planner.add(once('a', 9, 8), 0) fails :backward_window
   expect planner.add(once('a', 5, 8), 9) fails :window_passed
-  planner.add(once('a', 5, 9), 9)
+  _ = planner.add(once('a', 5, 9), 9)
   expect wake(edit planner, 9) == "a"
 }
 
 test "an alarm at the clock's last tick isn't mistaken for an empty slot" {
   var planner = Planner<Char>.new(4)
-  planner.add(once('a', 0, 0), 0)
-  planner.add(once('z', Int.max_value(), Int.max_value()), 0)
+  _ = planner.add(once('a', 0, 0), 0)
+  _ = planner.add(once('z', Int.max_value(), Int.max_value()), 0)
   expect wake(edit planner, 0) == "a"
   expect planner.next_wake() == Int.max_value() and wake(edit planner, Int.max_value()) == "z"
+}
+
+test "a cancelled alarm neither fires nor wakes the watch" {
+  var planner = Planner<Char>.new(2)
+  first = planner.add(once('a', 0, 10), 0)
+  _ = planner.add(once('b', 0, 20), 0)
+  expect planner.cancel(first) and not planner.cancel(first)
+  expect planner.next_wake() == 20 and wake(edit planner, 20) == "b"
+}
+
+test "an alarm can be moved either way, even in a full table" {
+  var planner = Planner<Char>.new(2)
+  handle = planner.add(once('a', 0, 10), 0)
+  _ = planner.add(once('b', 20, 20), 0)
+  planner.move(handle, Window { earliest: 30, latest: 40 }, 0)
+  expect planner.next_wake() == 20 and wake(edit planner, 20) == "b"
+  planner.move(handle, Window { earliest: 22, latest: 25 }, 20)
+  expect planner.next_wake() == 25 and planner.next_event(25) == :fired(handle, once('a', 22, 25))
+}
+
+test "a move that's refused leaves the alarm where it was" {
+  var planner = Planner<Char>.new(1)
+  handle = planner.add(once('a', 10, 20), 0)
+  expect planner.move(handle, Window { earliest: 9, latest: 8 }, 5) fails :backward_window
+  expect planner.move(handle, Window { earliest: 0, latest: 4 }, 5) fails :window_passed
+  expect planner.get(handle) == once('a', 10, 20) and planner.next_wake() == 20
+}
+
+type Ending = fired | missed | cancelled
+
+test "a stale handle can't disturb the alarm that inherited its slot" {
+  var planner = Planner<Char>.new(1)
+  stale = planner.add(once('a', 0, 10), 0)
+  match each(Ending.all) {
+    :fired => expect wake(edit planner, 10) == "a"
+    :missed => expect wake(edit planner, 11) == "missed:a"
+    :cancelled => expect planner.cancel(stale)
+  }
+
+  _ = planner.add(once('b', 20, 30), 11)
+  expect planner.get(stale) is none and not planner.cancel(stale)
+  expect planner.move(stale, Window { earliest: 90, latest: 99 }, 11) fails :stale_handle
+  expect planner.next_wake() == 30 and wake(edit planner, 30) == "b"
+}
+
+test "a chore can cancel and add alarms in the middle of a wake-up" {
+  var planner = Planner<Char>.new(2)
+  _ = planner.add(once('a', 0, 10), 0)
+  second = planner.add(once('b', 0, 20), 0)
+  expect planner.next_event(10) is some(:fired(_, alarm)) and alarm.chore == 'a'
+  expect planner.cancel(second)
+  _ = planner.add(once('c', 10, 30), 10)
+  expect wake(edit planner, 10) == "c"
 }
 
 expect "{Refusal.full}" == "the alarm table is full"
