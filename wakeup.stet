@@ -16,8 +16,14 @@ pub type Capacity = tournament.Capacity
 // The times at which an alarm may fire, including both ends.
 pub data Window { earliest: Tick, latest: Tick }
 
-// The chore is the caller's own value, which says what to do when the alarm fires.
-pub data Alarm<Chore: Plain> { chore: Chore, window: Window }
+pub data Alarm<Chore: Plain> {
+  // The caller's own value, which says what to do when the alarm fires.
+  chore: Chore,
+  window: Window,
+  // With a period, the alarm repeats. Each window comes exactly that long after the one before,
+  // whenever that one fired, so the alarm doesn't drift.
+  period: Tick? = none,
+}
 
 // Refers to an alarm until it's over or cancelled, and to nothing ever after. Nothing ties it to
 // one planner, so use it only with the one that it came from.
@@ -28,14 +34,16 @@ Handle is Equal
 pub type Event<Chore: Plain> =
   // The time is inside the alarm's window.
   | fired(Handle, Alarm<Chore>)
-  // The caller overslept, and the window has closed.
-  | missed(Handle, Alarm<Chore>)
+  // The caller overslept, and this many of the alarm's windows have closed, starting with the one
+  // that's given. That's 1 unless the alarm repeats.
+  | missed(Handle, Alarm<Chore>, Int)
 
 pub table Refusal | reason: Str {
   full            | "the alarm table is full"
   stale_handle    | "the alarm is over or was cancelled"
   backward_window | "the window closes before it opens"
   window_passed   | "the window has already closed"
+  windows_overlap | "the window is as long as the period, or longer"
 }
 
 Refusal is Shown {
@@ -95,7 +103,7 @@ pub fn Planner.cancel(edit self, handle: Handle) -> Bool {
 }
 
 // Gives an alarm a new window. It keeps its handle and its slot, so this works in a full table too.
-// A refusal changes nothing.
+// If it repeats, its later windows follow from the new one. A refusal changes nothing.
 pub fn Planner.move(edit self, handle: Handle, window: Window, now: Tick) fails Refusal {
   alarm = @get(handle) else fail :stale_handle
   moved = Alarm { ..alarm, window }
@@ -121,19 +129,56 @@ pub fn Planner.next_event(edit self, now: Tick) -> Event<Chore>? {
   alarm = try @slots[index].alarm
   if now < alarm.window.earliest { return none }
   handle = @handle_at(index)
-  @release(index)
-  if now <= alarm.window.latest { :fired(handle, alarm) } else { :missed(handle, alarm) }
+  if now <= alarm.window.latest {
+    @advance(index, alarm, 1)
+    return :fired(handle, alarm)
+  }
+
+  count = alarm.windows_closed(now)
+  @advance(index, alarm, count)
+  :missed(handle, alarm, count)
 }
 
 // Says why an alarm couldn't be honored, even if there were room for it.
 fn Alarm.refusal(self, now: Tick) -> Refusal? {
   if @window.latest < @window.earliest { return :backward_window }
   if @window.latest < now { return :window_passed }
+
+  // Two windows that shared a tick would fire together, and do the same chore twice in a row.
+  if @period is some(period) and @window.latest - @window.earliest >= period {
+    return :windows_overlap
+  }
+
   none
+}
+
+fn Alarm.windows_closed(self, now: Tick) -> Int {
+  require @window.latest < now
+
+  period = @period else return 1
+  (now - @window.latest).ceil_div(period)
+}
+
+// Returns the alarm as it is `count` windows later. That's none if it doesn't repeat, or if that
+// window would close after the clock's last tick.
+fn Alarm.repeated(self, count: Int) -> Alarm<Chore>? {
+  require count >= 1
+
+  period = try @period
+  shift = try period.checked_mul(count)
+  latest = try @window.latest.checked_add(shift)
+  Alarm { ..self, window: Window { earliest: @window.earliest + shift, latest } }
 }
 
 fn Planner.handle_at(self, index: u16) -> Handle {
   Handle { index, generation: @slots[index].generation }
+}
+
+// Takes an alarm past `count` of its windows, and frees its slot if it has no more.
+fn Planner.advance(edit self, index: u16, alarm: Alarm<Chore>, count: Int) {
+  require count >= 1
+
+  if alarm.repeated(count) is some(next) { @schedule(index, next) } else { @release(index) }
 }
 
 fn Planner.schedule(edit self, index: u16, alarm: Alarm<Chore>) {

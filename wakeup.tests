@@ -2,13 +2,17 @@ fn once(chore: Char, earliest: Tick, latest: Tick) -> Alarm<Char> {
   Alarm { chore, window: Window { earliest, latest } }
 }
 
-// Runs a wake-up, and lists its events in order, as in "a b missed:c".
+fn repeating(chore: Char, earliest: Tick, latest: Tick, period: Tick) -> Alarm<Char> {
+  Alarm { chore, window: Window { earliest, latest }, period }
+}
+
+// Runs a wake-up, and lists its events in order, as in "a b missed:c missed:ddd".
 fn wake(edit planner: Planner<Char>, now: Tick) -> Text {
   var events = List<Text>()
   while planner.next_event(now) is some(event) {
     events.push(match event {
       :fired(_, alarm) => "{alarm.chore}"
-      :missed(_, alarm) => "missed:{alarm.chore}"
+      :missed(_, alarm, count) => "missed:" + "{alarm.chore}".repeat(count)
     })
   }
 
@@ -123,6 +127,54 @@ test "a chore can cancel and add alarms in the middle of a wake-up" {
   expect planner.cancel(second)
   _ = planner.add(once('c', 10, 30), 10)
   expect wake(edit planner, 10) == "c"
+}
+
+test "a repeating alarm doesn't drift when it fires early" {
+  var planner = Planner<Char>.new(1)
+  handle = planner.add(repeating('r', 10, 20, 100), 0)
+  expect wake(edit planner, 12) == "r" and planner.next_wake() == 120
+  expect wake(edit planner, 109) == "" and wake(edit planner, 120) == "r"
+  expect planner.get(handle) == repeating('r', 210, 220, 100)
+  expect planner.cancel(handle) and planner.next_wake() is none
+}
+
+test "moving a repeating alarm moves its later windows too" {
+  var planner = Planner<Char>.new(1)
+  handle = planner.add(repeating('r', 10, 20, 100), 0)
+  planner.move(handle, Window { earliest: 50, latest: 55 }, 0)
+  expect wake(edit planner, 55) == "r" and planner.get(handle) == repeating('r', 150, 155, 100)
+}
+
+test "a repeating alarm whose windows would share a tick is refused" {
+  var planner = Planner<Char>.new(1)
+  expect planner.add(repeating('r', 10, 20, 10), 0) fails :windows_overlap
+  expect planner.add(repeating('r', 10, 10, 0), 0) fails :windows_overlap
+  handle = planner.add(repeating('r', 10, 20, 11), 0)
+  expect planner.move(handle, Window { earliest: 10, latest: 21 }, 0) fails :windows_overlap
+}
+
+test "the windows that were slept through are reported together" {
+  (now, events, next) = each(
+    (21, "missed:r", 120),
+    (120, "missed:r r", 220),
+    (121, "missed:rr", 220),
+    (315, "missed:rrr r", 420),
+  )
+
+  var planner = Planner<Char>.new(1)
+  _ = planner.add(repeating('r', 10, 20, 100), 0)
+  expect wake(edit planner, now) == events and planner.next_wake() == next
+}
+
+test "a repeating alarm ends with the clock" {
+  last = Int.max_value()
+  var planner = Planner<Char>.new(1)
+  handle = planner.add(repeating('r', 0, 0, 1), 0)
+  expect planner.next_event(last) == :missed(handle, repeating('r', 0, 0, 1), last)
+  expect wake(edit planner, last) == "r" and planner.size == 0
+
+  _ = planner.add(repeating('s', 0, 0, last - 1), 0)
+  expect wake(edit planner, last) == "missed:ss" and planner.size == 0
 }
 
 expect "{Refusal.full}" == "the alarm table is full"
