@@ -1,0 +1,181 @@
+// Compares the planner with a plain list that's searched from the start, and whose ids are never
+// reused. The list shares no logic with the package.
+
+import random
+import wakeup { Alarm, Handle, Planner, Refusal, Window }
+
+data Entry { id: Int, earliest: Int, latest: Int, period: Int? }
+
+// An alarm's chore is its id, which is also where its handle is in `handles`.
+type Pair {
+  planner: Planner<Int>,
+  capacity: Int,
+  entries: List<Entry> = [],
+  handles: List<Handle> = [],
+  now: Int = 100,
+}
+
+// Small numbers make windows touch and tie. A negative one makes a window late or backward.
+type Span = Int where -2 <= it <= 12
+type Period = Int where 0 <= it <= 16
+
+// A u16 picks one of the handles given out so far, stale or not, counting back from the newest.
+type Step =
+  | add(Span, Span, Period?)
+  | cancel(u16)
+  | move(u16, Span, Span)
+  | take_one_event
+  | wake_when_told
+  | wait(Period)
+
+fn Entry.alarm(self) -> Alarm<Int> {
+  Alarm { chore: @id, window: Window { earliest: @earliest, latest: @latest }, period: @period }
+}
+
+fn Entry.refusal(self, now: Int) -> Refusal? {
+  if @earliest > @latest { return :backward_window }
+  if now > @latest { return :window_passed }
+  if @period is some(period) and @earliest + period <= @latest { return :windows_overlap }
+  none
+}
+
+fn Pair.add(edit self, entry: Entry) {
+  no_room: Refusal? = if @entries.size == @capacity { :full } else { none }
+  expected = entry.refusal(@now) else no_room
+  handle = @planner.add(entry.alarm(), @now) catch refusal {
+    expect expected == refusal
+    return
+  }
+
+  expect expected is none and not @handles.has(handle)
+  @handles.push(handle)
+  @entries.push(entry)
+}
+
+fn Pair.cancel(edit self, id: Int) {
+  expect @planner.cancel(@handles[id]) == @entries.any(entry => entry.id == id)
+  @entries.retain(entry => entry.id != id)
+}
+
+fn Pair.move(edit self, id: Int, earliest: Int, latest: Int) {
+  window = Window { earliest, latest }
+  at = @entries.find_where(entry => entry.id == id) else {
+    expect @planner.move(@handles[id], window, @now) fails :stale_handle
+    return
+  }
+
+  moved = Entry { ..@entries[at], earliest, latest }
+  @planner.move(@handles[id], window, @now) catch refusal {
+    expect moved.refusal(@now) == refusal
+    return
+  }
+
+  expect moved.refusal(@now) is none
+  @entries[at] = moved
+}
+
+// Returns how many windows the event says were missed, or none if there was no event.
+fn Pair.take_event(edit self) -> Int? {
+  event = @planner.next_event(@now) else {
+    expect @entries.all(entry => entry.earliest > @now)
+    return none
+  }
+
+  (handle, alarm, missed) = match event {
+    :fired(handle, alarm) => (handle, alarm, 0)
+    :missed(handle, alarm, count) => (handle, alarm, count)
+  }
+
+  at = @entries.find_where(entry => entry.id == alarm.chore) else panic("that alarm was over")
+  var entry = @entries.remove(at)
+  expect handle == @handles[entry.id] and alarm == entry.alarm() and entry.earliest <= @now
+  expect (event is :fired(_, _)) == (@now <= entry.latest)
+  expect entry.latest <= @now or @entries.all(other => other.latest > @now)
+
+  // A repeating alarm steps on one window at a time, until it has one that's still to close.
+  var closed = Int(entry.latest < @now)
+  if entry.period is some(period) {
+    loop {
+      entry.earliest += period
+      entry.latest += period
+      if entry.latest >= @now { break }
+      closed += 1
+    }
+
+    @entries.push(entry)
+  }
+
+  expect missed == closed
+  missed
+}
+
+fn Pair.picked(self, pick: u16) -> Int? {
+  if @handles.is_empty() { none } else { @handles.size - 1 - Int(pick) % @handles.size }
+}
+
+fn Pair.apply(edit self, step: Step) {
+  match step {
+    :add(delay, width, period) => {
+      @add(Entry {
+        id: @handles.size,
+        earliest: @now + delay,
+        latest: @now + delay + width,
+        period,
+      })
+    }
+    :cancel(pick) => if @picked(pick) is some(id) { @cancel(id) }
+    :move(pick, delay, width) => if @picked(pick) is some(id) {
+      @move(id, @now + delay, @now + delay + width)
+    }
+    :take_one_event => _ = @take_event()
+    :wake_when_told => if @planner.next_wake() is some(deadline) {
+      has_overslept = deadline < @now
+      @now = max(@now, deadline)
+      while @take_event() is some(missed) { expect missed == 0 or has_overslept }
+    }
+    :wait(ticks) => @now += ticks
+  }
+
+  expect @planner.size == @entries.size
+  expect @planner.next_wake() == @entries.map(entry => entry.latest).min()
+}
+
+fn Pair.expect_same_alarms(self) {
+  for id, handle in @handles {
+    expect @planner.get(handle) == @entries.first_where(entry => entry.id == id).map(e => e.alarm())
+  }
+}
+
+type SmallCapacity = Int where 1 <= it <= 6
+
+test "the planner agrees with a plain list" (capacity: SmallCapacity, steps: List<Step>) {
+  var pair = Pair { planner: Planner<Int>.new(capacity), capacity }
+  for step in steps {
+    pair.apply(step)
+    pair.expect_same_alarms()
+  }
+}
+
+// Generated lists of steps are too short to fill a large table.
+test "it still agrees over a long run that fills a few hundred slots" {
+  set_time_limit(120s)
+  var pair = Pair { planner: Planner<Int>.new(200), capacity: 200 }, rng = random.new(1)
+  var has_filled = false
+  for _ in 0..1500 {
+    pick = u16(rng.below(300))
+    pair.apply(match rng.below(100) {
+      0 => :wake_when_told
+      1 => :wait(rng.below(17))
+      2..=11 => :take_one_event
+      12..=21 => :cancel(pick)
+      22..=39 => :move(pick, rng.below(13), rng.below(13))
+      40..=59 => :add(rng.below(13), rng.below(6), rng.below(17))
+      else => :add(rng.below(13), rng.below(13), none)
+    })
+
+    has_filled = has_filled or pair.planner.size == 200
+  }
+
+  expect has_filled
+  pair.expect_same_alarms()
+}
