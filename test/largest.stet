@@ -1,0 +1,67 @@
+// Fills the largest table, and keeps it busy. Every alarm that wasn't cancelled has to fire exactly
+// once, inside its window.
+
+import random
+import wakeup { Alarm, Handle, Planner, Window }
+
+const capacity = 65_536
+const rounds = 4
+
+fn random_window(edit rng: random.Rng, now: Int) -> Window {
+  earliest = now + rng.below(1_000_000)
+  Window { earliest, latest: earliest + rng.below(1000) }
+}
+
+fn main() {
+  var planner = Planner<Int>.new(capacity), rng = random.new(1), now = 0
+  var stale = List<Handle>()
+  for _ in 0..rounds {
+    // This is the window that each alarm is still owed, if any.
+    var owed = List<Window?>(), handles = List<Handle>()
+    for chore in 0..capacity {
+      window = random_window(edit rng, now)
+      handles.push(planner.add(Alarm { chore, window }, now))
+      owed.push(window)
+    }
+
+    newcomer = Alarm { chore: -1, window: random_window(edit rng, now) }
+    refused = {
+      _ = planner.add(newcomer, now)
+      false
+    } catch refusal {
+      refusal == :full
+    }
+
+    if not refused { panic("a full table didn't refuse a newcomer") }
+    for handle in stale {
+      if planner.cancel(handle) { panic("a stale handle cancelled an alarm") }
+    }
+
+    for chore, handle in handles {
+      match rng.below(4) {
+        0 => {
+          if not planner.cancel(handle) { panic("a live handle was refused") }
+          owed[chore] = none
+        }
+        1 => {
+          window = random_window(edit rng, now)
+          planner.move(handle, window, now)
+          owed[chore] = window
+        }
+        else => {}
+      }
+    }
+
+    while planner.next_wake() is some(deadline) {
+      now = deadline
+      while planner.next_event(now) is some(event) {
+        :fired(_, alarm) = event else panic("an alarm was missed")
+        window = owed[alarm.chore].take() else panic("an alarm fired that wasn't owed")
+        if not window.earliest <= now <= window.latest { panic("an alarm left its window") }
+      }
+    }
+
+    if owed.any(window => window is not none) { panic("an alarm was lost") }
+    stale = handles
+  }
+}
