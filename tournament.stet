@@ -24,6 +24,8 @@ pub fn Tournament.new(capacity: Capacity) -> Tournament {
   Tournament { keys: List.filled(capacity, no_key), winners }
 }
 
+pub fn Tournament.capacity(self) -> Size { @keys.size }
+
 // Returns a slot whose key is the lowest.
 pub fn Tournament.winner(self) -> u16 {
   tested claim if @is_settled() { @keys.all(key => @keys[result] <= key) }

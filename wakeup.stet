@@ -64,9 +64,22 @@ pub type Planner<Chore: Plain> {
   // How many alarms are waiting.
   pub readonly size: Size,
 }
+  claim @size == @slots.count(slot => slot.alarm is not none)
+  claim @size <= @slots.size == @vacant.size
+  claim @openings.capacity() == @slots.size and @deadlines.capacity() == @slots.size
+  claim every index in @vacant[@size..] { index < @slots.size and @slots[index].alarm is none }
+  claim every j in @size..@vacant.size {
+    every i in @size..j { @vacant[i] != @vacant[j] }
+  }
+  claim every slot in @slots {
+    if slot.alarm is some(alarm) { alarm.is_well_formed() }
+  }
 
 // Makes an empty table. No other call allocates.
 pub fn Planner.new(capacity: Capacity) -> Planner<Chore> {
+  claim result.size == 0 and result.capacity() == capacity
+  claim every handle: Handle { result.get(handle) is none }
+
   Planner {
     slots: List.filled(capacity, Slot<Chore> { generation: 0, alarm: none }),
     vacant: List.filled_by(capacity, index => u16(index)),
@@ -86,17 +99,39 @@ pub fn Planner.get(self, handle: Handle) -> Alarm<Chore>? {
 
 // Adds an alarm, whose window may already be open. A refusal changes nothing.
 pub fn Planner.add(edit self, alarm: Alarm<Chore>, now: Tick) -> Handle fails Refusal {
+  spec is_possible = alarm.is_well_formed() and now <= alarm.window.latest
+
+  claim succeeds == (is_possible and old @size < @capacity())
+  claim (fails :full) == (is_possible and old @size == @capacity())
+  claim if succeeds {
+    identical(@get(result), some(alarm))
+      and @size == old @size + 1
+      and (old self).get(result) is none
+      and not (old self).has_expired(result)
+      and @differs_only_at(result, old self)
+  } else {
+    identical(self, old self)
+  }
+
   if alarm.refusal(now) is some(refusal) { fail refusal }
   if @size == @capacity() { fail :full }
 
   index = @vacant[@size]
+  @slots[index].alarm = alarm
   @size += 1
-  @schedule(index, alarm)
+  @rank(index)
   @handle_at(index)
 }
 
 // Removes an alarm. Returns false, and changes nothing, if it was already over or cancelled.
 pub fn Planner.cancel(edit self, handle: Handle) -> Bool {
+  claim result == ((old self).get(handle) is not none)
+  claim if result {
+    @has_expired(handle) and @size == old @size - 1 and @differs_only_at(handle, old self)
+  } else {
+    identical(self, old self)
+  }
+
   if @get(handle) is none { return false }
   @release(handle.index)
   true
@@ -105,6 +140,15 @@ pub fn Planner.cancel(edit self, handle: Handle) -> Bool {
 // Gives an alarm a new window. It keeps its handle and its slot, so this works in a full table too.
 // If it repeats, its later windows follow from the new one. A refusal changes nothing.
 pub fn Planner.move(edit self, handle: Handle, window: Window, now: Tick) fails Refusal {
+  claim (fails :stale_handle) == ((old self).get(handle) is none)
+  claim if (old self).get(handle) is some(before) {
+    after = Alarm { ..before, window }
+    succeeds == (after.is_well_formed() and now <= window.latest)
+      and if succeeds { identical(@get(handle), some(after)) }
+  }
+
+  claim if succeeds { @differs_only_at(handle, old self) } else { identical(self, old self) }
+
   alarm = @get(handle) else fail :stale_handle
   moved = Alarm { ..alarm, window }
   if moved.refusal(now) is some(refusal) { fail refusal }
@@ -121,6 +165,19 @@ pub fn Planner.next_wake(self) -> Tick? {
 // Takes one alarm whose window has opened, or returns none if it's time to go back to sleep. Pass
 // the same `now` throughout a wake-up. Alarms may be added, moved and cancelled between calls.
 pub fn Planner.next_event(edit self, now: Tick) -> Event<Chore>? {
+  claim match result {
+    none => identical(self, old self)
+    some(:fired(handle, alarm)) => alarm.window.earliest <= now <= alarm.window.latest
+      and @has_used_up(handle, alarm, 1, old self)
+    some(:missed(handle, alarm, count)) =>
+      alarm.has_missed(count, now) and @has_used_up(handle, alarm, count, old self)
+  }
+
+  // What's reported can't come round again, at this time or at any earlier one.
+  claim if result is some(:fired(handle, _)) and @get(handle) is some(next) {
+    now < next.window.earliest
+  }
+
   // Chores take time, so an alarm that's at its deadline goes ahead of those that could wait.
   urgent = @deadlines.winner()
   is_urgent_open = @slots[urgent].alarm is some(soonest) and soonest.window.earliest <= now
@@ -177,21 +234,84 @@ fn Planner.handle_at(self, index: u16) -> Handle {
 // Takes an alarm past `count` of its windows, and frees its slot if it has no more.
 fn Planner.advance(edit self, index: u16, alarm: Alarm<Chore>, count: Int) {
   require count >= 1
+  proved require index < @slots.size and @slots[index].alarm is not none and alarm.is_well_formed()
 
   if alarm.repeated(count) is some(next) { @schedule(index, next) } else { @release(index) }
 }
 
 fn Planner.schedule(edit self, index: u16, alarm: Alarm<Chore>) {
+  proved require index < @slots.size and @slots[index].alarm is not none and alarm.is_well_formed()
+
   @slots[index].alarm = alarm
-  @openings.set(index, u64(alarm.window.earliest))
-  @deadlines.set(index, u64(alarm.window.latest))
+  @rank(index)
 }
 
 fn Planner.release(edit self, index: u16) {
+  proved require index < @slots.size and @slots[index].alarm is not none
+
   @slots[index].alarm = none
   @slots[index].generation += 1
-  @openings.set(index, no_key)
-  @deadlines.set(index, no_key)
   @size -= 1
   @vacant[@size] = index
+  @rank(index)
+}
+
+// Brings both orderings up to date with a slot that has changed.
+fn Planner.rank(edit self, index: u16) {
+  (opening, deadline) = match @slots[index].alarm {
+    some(alarm) => (u64(alarm.window.earliest), u64(alarm.window.latest))
+    none => (no_key, no_key)
+  }
+
+  @openings.set(index, opening)
+  @deadlines.set(index, deadline)
+}
+
+// The claims above are written in these terms, which are never compiled.
+
+// The window has at least one tick, and closes before the next one opens.
+spec fn Alarm.is_well_formed(self) -> Bool {
+  @window.earliest <= @window.latest
+    and if @period is some(period) { @window.latest < @window.earliest + period }
+}
+
+// Exactly `count` of the alarm's windows closed before `now`, and that's at least one.
+spec fn Alarm.has_missed(self, count: Int, now: Int) -> Bool {
+  period = @period else return count == 1 and @window.latest < now
+  count >= 1 and @window.latest + (count - 1) * period < now <= @window.latest + count * period
+}
+
+// The handle's slot has moved on to a later generation, so the handle refers to nothing.
+pub spec fn Planner.has_expired(self, handle: Handle) -> Bool {
+  handle.index < @slots.size and handle.generation < @slots[handle.index].generation
+}
+
+// Every other alarm is as it was, and no handle that had expired has come back.
+spec fn Planner.differs_only_at(self, handle: Handle, before: Planner<Chore>) -> Bool {
+  @slots.size == before.slots.size
+    and (every other: Handle { other == handle or identical(@get(other), before.get(other)) })
+    and every i, slot in before.slots { @slots[i].generation >= slot.generation }
+}
+
+// The alarm was waiting, and `count` of its windows are now behind it. It's over, unless it repeats
+// and its next window fits on the clock.
+spec fn Planner.has_used_up(
+  self,
+  handle: Handle,
+  alarm: Alarm<Chore>,
+  count: Int,
+  before: Planner<Chore>,
+) -> Bool {
+  identical(before.get(handle), some(alarm))
+    and @differs_only_at(handle, before)
+    and if alarm.period is some(period)
+        and alarm.window.latest + count * period <= Int.max_value() {
+          @get(handle) is some(next)
+            and identical(next.chore, alarm.chore)
+            and next.period == period
+            and next.window.earliest == alarm.window.earliest + count * period
+            and next.window.latest == alarm.window.latest + count * period
+        } else {
+          @has_expired(handle)
+        }
 }
