@@ -14,6 +14,7 @@ pub const no_key: u64 = 0xffff_ffff_ffff_ffff
 // Node 0 isn't used.
 pub type Tournament { keys: List<u64>, winners: List<u16> }
   where 1 <= keys.size <= 1 << 16 and winners.size == 2 * keys.size
+  claim every slot in @winners { slot < @keys.size }
 
 pub fn Tournament.new(capacity: Capacity) -> Tournament {
   tested claim result.is_settled()

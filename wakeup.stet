@@ -5,6 +5,8 @@
 
 pub module
 
+must only panic explicitly
+
 import ./tournament { Tournament, no_key }
 
 // A reading of the caller's clock, in any unit. The clock mustn't wrap around.
@@ -93,12 +95,17 @@ pub fn Planner.capacity(self) -> Size { @slots.size }
 
 // Returns the alarm that's waiting under this handle, or none if the handle is stale.
 pub fn Planner.get(self, handle: Handle) -> Alarm<Chore>? {
+  claim never allocates
+  claim terminates
+
   slot = try @slots.get(handle.index)
   if slot.generation == handle.generation { slot.alarm } else { none }
 }
 
 // Adds an alarm, whose window may already be open. A refusal changes nothing.
 pub fn Planner.add(edit self, alarm: Alarm<Chore>, now: Tick) -> Handle fails Refusal {
+  claim never allocates
+  claim terminates
   spec is_possible = alarm.is_well_formed() and now <= alarm.window.latest
 
   claim succeeds == (is_possible and old @size < @capacity())
@@ -125,6 +132,8 @@ pub fn Planner.add(edit self, alarm: Alarm<Chore>, now: Tick) -> Handle fails Re
 
 // Removes an alarm. Returns false, and changes nothing, if it was already over or cancelled.
 pub fn Planner.cancel(edit self, handle: Handle) -> Bool {
+  claim never allocates
+  claim terminates
   claim result == ((old self).get(handle) is not none)
   claim if result {
     @has_expired(handle) and @size == old @size - 1 and @differs_only_at(handle, old self)
@@ -140,6 +149,8 @@ pub fn Planner.cancel(edit self, handle: Handle) -> Bool {
 // Gives an alarm a new window. It keeps its handle and its slot, so this works in a full table too.
 // If it repeats, its later windows follow from the new one. A refusal changes nothing.
 pub fn Planner.move(edit self, handle: Handle, window: Window, now: Tick) fails Refusal {
+  claim never allocates
+  claim terminates
   claim (fails :stale_handle) == ((old self).get(handle) is none)
   claim if (old self).get(handle) is some(before) {
     after = Alarm { ..before, window }
@@ -158,6 +169,9 @@ pub fn Planner.move(edit self, handle: Handle, window: Window, now: Tick) fails 
 // Returns the soonest deadline, which is when to wake up, or none if the table is empty. Ask again
 // after any change.
 pub fn Planner.next_wake(self) -> Tick? {
+  claim never allocates
+  claim terminates
+
   alarm = try @slots[@deadlines.winner()].alarm
   alarm.window.latest
 }
@@ -165,6 +179,8 @@ pub fn Planner.next_wake(self) -> Tick? {
 // Takes one alarm whose window has opened, or returns none if it's time to go back to sleep. Pass
 // the same `now` throughout a wake-up. Alarms may be added, moved and cancelled between calls.
 pub fn Planner.next_event(edit self, now: Tick) -> Event<Chore>? {
+  claim never allocates
+  claim terminates
   claim match result {
     none => identical(self, old self)
     some(:fired(handle, alarm)) => alarm.window.earliest <= now <= alarm.window.latest
@@ -173,7 +189,7 @@ pub fn Planner.next_event(edit self, now: Tick) -> Event<Chore>? {
       alarm.has_missed(count, now) and @has_used_up(handle, alarm, count, old self)
   }
 
-  // What's reported can't come round again, at this time or at any earlier one.
+  // An alarm that has just fired isn't due again in the same wake-up.
   claim if result is some(:fired(handle, _)) and @get(handle) is some(next) {
     now < next.window.earliest
   }
@@ -210,7 +226,7 @@ fn Alarm.refusal(self, now: Tick) -> Refusal? {
 }
 
 fn Alarm.windows_closed(self, now: Tick) -> Int {
-  require @window.latest < now
+  proved require @is_well_formed() and @window.latest < now
 
   period = @period else return 1
   (now - @window.latest).ceil_div(period)
@@ -219,7 +235,7 @@ fn Alarm.windows_closed(self, now: Tick) -> Int {
 // Returns the alarm as it is `count` windows later. That's none if it doesn't repeat, or if that
 // window would close after the clock's last tick.
 fn Alarm.repeated(self, count: Int) -> Alarm<Chore>? {
-  require count >= 1
+  proved require @is_well_formed() and count >= 1
 
   period = try @period
   shift = try period.checked_mul(count)
@@ -228,12 +244,14 @@ fn Alarm.repeated(self, count: Int) -> Alarm<Chore>? {
 }
 
 fn Planner.handle_at(self, index: u16) -> Handle {
+  require index < @slots.size
+
   Handle { index, generation: @slots[index].generation }
 }
 
 // Takes an alarm past `count` of its windows, and frees its slot if it has no more.
 fn Planner.advance(edit self, index: u16, alarm: Alarm<Chore>, count: Int) {
-  require count >= 1
+  proved require count >= 1
   proved require index < @slots.size and @slots[index].alarm is not none and alarm.is_well_formed()
 
   if alarm.repeated(count) is some(next) { @schedule(index, next) } else { @release(index) }
@@ -258,6 +276,8 @@ fn Planner.release(edit self, index: u16) {
 
 // Brings both orderings up to date with a slot that has changed.
 fn Planner.rank(edit self, index: u16) {
+  require index < @slots.size
+
   (opening, deadline) = match @slots[index].alarm {
     some(alarm) => (u64(alarm.window.earliest), u64(alarm.window.latest))
     none => (no_key, no_key)
@@ -302,16 +322,16 @@ spec fn Planner.has_used_up(
   count: Int,
   before: Planner<Chore>,
 ) -> Bool {
-  identical(before.get(handle), some(alarm))
-    and @differs_only_at(handle, before)
-    and if alarm.period is some(period)
-        and alarm.window.latest + count * period <= Int.max_value() {
-          @get(handle) is some(next)
-            and identical(next.chore, alarm.chore)
-            and next.period == period
-            and next.window.earliest == alarm.window.earliest + count * period
-            and next.window.latest == alarm.window.latest + count * period
-        } else {
-          @has_expired(handle)
-        }
+  if not identical(before.get(handle), some(alarm)) { return false }
+  if not @differs_only_at(handle, before) { return false }
+
+  period = alarm.period else return @has_expired(handle)
+  shift = count * period
+  if alarm.window.latest + shift > Int.max_value() { return @has_expired(handle) }
+
+  next = @get(handle) else return false
+  identical(next.chore, alarm.chore)
+    and next.period == period
+    and next.window.earliest == alarm.window.earliest + shift
+    and next.window.latest == alarm.window.latest + shift
 }
