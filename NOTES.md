@@ -14,3 +14,14 @@
    it's full.
 5. The handle of an alarm that's gone can never cancel or move another alarm.
 6. Nothing is allocated after setup.
+
+## Other rules
+- In a wake-up, alarms that are at or past their deadlines come before those that could wait. No
+  other order is promised.
+- An alarm that's added or moved in the middle of a wake-up, to a window that's open, fires in that
+  same wake-up.
+- Moving a repeating alarm replaces its next window, and the later ones follow from the new one.
+- If several refusals apply, the first of these is given: a stale handle, a backward window, a
+  window that has closed, windows that overlap, a full table.
+- The planner doesn't remember the time. If the caller's clock goes back, alarms wait for their
+  windows, and those that have fired don't fire again.

@@ -1,4 +1,122 @@
 # wakeup
 
-A fixed table of alarms for a watch that should sleep as much as it can. It groups alarms whose
-tolerance windows overlap into the fewest wake-ups.
+A fixed table of alarms for a watch that should sleep as much as it can. You give each alarm the
+earliest and the latest time that would do. The planner sleeps until the soonest deadline, and then
+fires every alarm whose window has opened, which takes the fewest wake-ups possible.
+
+## Using it
+
+Add the package to your project with `stet add PATH/TO/THIS/FOLDER watch/wakeup`. Then:
+
+```stet
+import watch/wakeup { Alarm, Planner, Window }
+
+type Chore = refresh | count_steps | remind
+
+fn main() {
+  var planner = Planner<Chore>.new(256)  // This is the only call that allocates.
+  var now = 0
+
+  minute = Window { earliest: 60, latest: 62 }
+  refresh = planner.add(Alarm { chore: :refresh, window: minute, period: 60 }, now)
+  _ = planner.add(Alarm { chore: :count_steps, window: Window { earliest: 30, latest: 90 } }, now)
+  tea = planner.add(Alarm { chore: :remind, window: Window { earliest: 10, latest: 20 } }, now)
+  planner.move(tea, Window { earliest: 100, latest: 130 }, now)
+
+  while planner.next_wake() is some(deadline) {
+    now = deadline  // A real watch sleeps until then, and reads its clock.
+    while planner.next_event(now) is some(event) {
+      match event {
+        :fired(_, alarm) => Console.print("{now}: {alarm.chore}")
+        :missed(_, alarm, count) => Console.print("{now}: slept through {count} of {alarm.chore}")
+      }
+    }
+
+    if now >= 120 { _ = planner.cancel(refresh) }
+  }
+}
+```
+
+That does four chores in two wake-ups:
+
+```text
+62: refresh
+62: count_steps
+122: refresh
+122: remind
+```
+
+| Call | What it does |
+|-|-|
+| `Planner<Chore>.new(capacity)` | Makes a table of 1 to 65,536 slots. A chore is any value that owns no memory. |
+| `add(alarm, now)` | Returns the alarm's handle, or fails with a `Refusal` such as `:full`. |
+| `move(handle, window, now)` | Gives an alarm a new window, or fails with a `Refusal` such as `:stale_handle`. |
+| `cancel(handle)` | Removes an alarm. Returns false if it had already gone. |
+| `next_wake()` | Returns the time to sleep until, or none if there are no alarms. Ask again after any change. |
+| `next_event(now)` | Takes one alarm whose window has opened, or returns none. |
+| `get(handle)`, `size`, `capacity()` | Read the table. |
+
+- **Time** is a count of ticks from 0 to 2^63 - 1, in whatever unit your clock has. Extend a 32-bit
+  counter so that it doesn't wrap. A window includes both ends. One that's backward, or has already
+  closed, is refused.
+- **Waking late** by even a tick makes an alarm `:missed`. If your hardware is slow to wake, set
+  its timer that much before `next_wake()`. Read the clock once for each wake-up.
+- **Waking early,** as for a button, is fine. Call `next_event` then too, since whatever is open can
+  share that wake-up.
+- **A repeating alarm** has a `period`, which has to be more than `latest - earliest`. It keeps one
+  slot and one handle until you cancel it, and doesn't drift. Windows that you slept through come as
+  one `:missed`, with their count.
+- **A handle** belongs to the planner that gave it. Another planner can't tell it from its own.
+
+`next_wake` takes constant time. Adding, moving, cancelling and firing each update two tournament
+trees, in time that's logarithmic in the capacity.
+
+## A simulated year
+
+    stet build demo/main.stet -o tmp/demo && tmp/demo
+
+The demo runs a year of chores in a table of 256 slots, once with exact timers and once with
+windows. The exact timers start at different times, and share a wake-up only when they coincide.
+Both years together take about 0.1 s on one x86-64 core, or 30 ns an alarm.
+
+```text
+In 365 days         exact timers  with windows
+screen refreshes         525,600       525,600
+step counts              525,600       525,600
+pulse readings           210,240       210,240
+phone check-ins          315,360       315,360
+battery checks            52,560        52,560
+calendar syncs               365           365
+reminders                  2,585         2,585
+wake-ups               1,629,360       630,721
+
+The windows saved 998,639 wake-ups, or 61%.
+The average sleep grew from 19 seconds to 49.
+```
+
+## What's proved and what's tested
+
+Proved, for every capacity, with chores of `Int` and of the demo's type:
+
+- An alarm that fires is inside its window. One that's reported missed has missed exactly as many
+  windows as the report says.
+- No window is reported twice. After an event, a one-off alarm is gone, and a repeating one has gone
+  on to its next window, or ended if the clock has no room for that.
+- Adding, moving, cancelling or firing one alarm leaves all the others as they were, and a refusal
+  changes nothing.
+- A valid alarm is accepted exactly when the table has room.
+- The handle of an alarm that's over or cancelled can't cancel or move anything, and no event names
+  it, whatever calls come between (proved.stet).
+- `add`, `move`, `cancel`, `get`, `next_wake` and `next_event` always finish, and never allocate.
+
+Only tested, since it rests on the trees' ordering:
+
+- `next_wake` is the soonest deadline, and `next_event` finds every open alarm, so that none is
+  missed if you wake on time. This is compared with a plain list (tests/model.tests), and run on a
+  full table of 65,536 slots (test/largest.stet).
+- The number of wake-ups is the smallest possible. This is compared with a search of every plan, for
+  all 65,780 choices of up to five windows on six ticks, and for generated cases with repeats, moves
+  and cancellations (tests/fewest.tests).
+
+Checked at run time: a negative time or a capacity out of range panics in the caller, and a slot
+that has been reused 2^63 times would panic rather than revive an old handle.
