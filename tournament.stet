@@ -15,9 +15,12 @@ pub const no_key: u64 = 0xffff_ffff_ffff_ffff
 pub type Tournament { keys: List<u64>, winners: List<u16> }
   where 1 <= keys.size <= 1 << 16 and winners.size == 2 * keys.size
   claim every slot in @winners { slot < @keys.size }
+  // Each leaf names its own slot, and no match is waiting to be replayed.
+  claim every slot in 0..@keys.size { @winners[@keys.size + slot] == slot }
+  claim every node in 1..@keys.size { is_settled(@keys, @winners, node) }
 
 pub fn Tournament.new(capacity: Capacity) -> Tournament {
-  tested claim result.is_settled()
+  claim result.capacity() == capacity and every key in result.keys { key == no_key }
 
   var winners = List.filled(2 * capacity, u16(0))
   for slot in 0..capacity { winners[capacity + slot] = u16(slot) }
@@ -29,32 +32,92 @@ pub fn Tournament.capacity(self) -> Size { @keys.size }
 
 // Returns a slot whose key is the lowest.
 pub fn Tournament.winner(self) -> u16 {
-  tested claim if @is_settled() { @keys.all(key => @keys[result] <= key) }
+  claim every key in @keys { @keys[result] <= key }
+
+  prove every slot, key in @keys { @keys[@winners[1]] <= key } by {
+    root_is_lowest(self, @keys.size + slot)
+  }
 
   @winners[1]
 }
 
 pub fn Tournament.set(edit self, slot: u16, key: u64) {
   require slot < @keys.size
-  tested claim if (old self).is_settled() { @is_settled() }
+  claim @keys == (old @keys).with_item_at(slot, key)
+
+  // The new key can only upset the matches above its own leaf.
+  prove every node in 2..@winners.size {
+    if @winners[node] == slot { is_under((@keys.size + slot) / 2, node / 2) }
+  } by {
+    winner_came_from_below(self, node)
+    under_the_parent_too(@keys.size + slot, node)
+  }
 
   @keys[slot] = key
   var node = @keys.size + slot, best = slot, best_key = key
   while node > 1 {
+    invariant best == @winners[node] and best_key == @keys[best]
+    invariant every leaf in 0..@keys.size { @winners[@keys.size + leaf] == leaf }
+    invariant every other in 1..@keys.size {
+      is_under(node / 2, other) or is_settled(@keys, @winners, other)
+    }
+
+    prove (node ^ 1) == if node % 2 == 0 { node + 1 } else { node - 1 }
+    spec before = @winners
     rival = @winners[node ^ 1]
     rival_key = @keys[rival]
     best = if rival_key < best_key { rival } else { best }
     best_key = min(rival_key, best_key)
     node >>= 1
     @winners[node] = best
+    prove is_settled(@keys, @winners, node)
+    prove every other in 1..@keys.size {
+      if other != node and other != node / 2 and is_settled(@keys, before, other) {
+        is_settled(@keys, @winners, other)
+      }
+    }
   }
 }
 
-// Each leaf names its own slot, and each match was won by a child with the lower key.
-spec fn Tournament.is_settled(self) -> Bool {
-  (every slot in 0..@keys.size { @winners[@keys.size + slot] == slot })
-    and every node in 1..@keys.size {
-      (@winners[node] == @winners[2 * node] or @winners[node] == @winners[2 * node + 1])
-        and @keys[@winners[node]] <= min(@keys[@winners[2 * node]], @keys[@winners[2 * node + 1]])
-    }
+// The match at this node was won by a child with the lower key.
+spec fn is_settled(keys: [u64], winners: [u16], node: Int) -> Bool {
+  require 1 <= node and 2 * node + 1 < winners.size
+
+  (left, right) = (winners[2 * node], winners[2 * node + 1])
+  left < keys.size
+    and right < keys.size
+    and ((winners[node] == left and keys[left] <= keys[right])
+      or (winners[node] == right and keys[right] <= keys[left]))
+}
+
+// The path from `node` to the root starts at `top`, or passes through it.
+spec fn is_under(node: Int, top: Int) -> Bool {
+  node == top or (node > 1 and is_under(node / 2, top))
+}
+
+proof fn under_the_parent_too(node: Int, top: Int) {
+  require top > 1 and is_under(node, top)
+  claim is_under(node / 2, top / 2)
+}
+
+proof fn winner_came_from_below(tree: Tournament, node: Int) {
+  require 1 <= node < tree.winners.size
+  decreases tree.winners.size - node
+  claim is_under(tree.keys.size + tree.winners[node], node)
+
+  if node < tree.keys.size {
+    child = if tree.winners[node] == tree.winners[2 * node] { 2 * node } else { 2 * node + 1 }
+    winner_came_from_below(tree, child)
+    under_the_parent_too(tree.keys.size + tree.winners[node], child)
+  }
+}
+
+proof fn root_is_lowest(tree: Tournament, node: Int) {
+  require 1 <= node < tree.winners.size
+  claim tree.keys[tree.winners[1]] <= tree.keys[tree.winners[node]]
+
+  if node > 1 {
+    root_is_lowest(tree, node / 2)
+    prove is_settled(tree.keys, tree.winners, node / 2)
+  }
 }
