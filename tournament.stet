@@ -12,7 +12,7 @@ pub const no_key: u64 = 0xffff_ffff_ffff_ffff
 
 // Node 1 is the root, node i has the children 2i and 2i + 1, and slot s is the leaf keys.size + s.
 // Node 0 isn't used.
-pub type Tournament { keys: List<u64>, winners: List<u16> }
+pub type Tournament { pub readonly keys: List<u64>, winners: List<u16> }
   where 1 <= keys.size <= 1 << 16 and winners.size == 2 * keys.size
   claim every slot in @winners { slot < @keys.size }
   // Each leaf names its own slot, and no match is waiting to be replayed.

@@ -76,6 +76,14 @@ pub type Planner<Chore: Plain> {
   claim every slot in @slots {
     if slot.alarm is some(alarm) { alarm.is_well_formed() }
   }
+  // The trees' keys are the ends of the slots' windows.
+  claim every index, slot in @slots {
+    match slot.alarm {
+      some(alarm) => @openings.keys[index] == alarm.window.earliest
+        and @deadlines.keys[index] == alarm.window.latest
+      none => @openings.keys[index] == no_key and @deadlines.keys[index] == no_key
+    }
+  }
 
 // Makes an empty table. No other call allocates.
 pub fn Planner.new(capacity: Capacity) -> Planner<Chore> {
@@ -126,7 +134,7 @@ pub fn Planner.add(edit self, alarm: Alarm<Chore>, now: Tick) -> Handle fails Re
   index = @vacant[@size]
   @slots[index].alarm = alarm
   @size += 1
-  @rank(index)
+  rank(edit @openings, edit @deadlines, index, alarm.window)
   @handle_at(index)
 }
 
@@ -171,6 +179,14 @@ pub fn Planner.move(edit self, handle: Handle, window: Window, now: Tick) fails 
 pub fn Planner.next_wake(self) -> Tick? {
   claim never allocates
   claim terminates
+  claim (result is none) == (@size == 0)
+  claim match result {
+    none => every handle: Handle { @get(handle) is none }
+    some(time) => @has_deadline_at(time) and @has_nothing_overdue(time)
+  }
+
+  spec soonest = @handle_at(@deadlines.winner())
+  prove identical(@get(soonest), @slots[soonest.index].alarm)
 
   alarm = try @slots[@deadlines.winner()].alarm
   alarm.window.latest
@@ -182,7 +198,7 @@ pub fn Planner.next_event(edit self, now: Tick) -> Event<Chore>? {
   claim never allocates
   claim terminates
   claim match result {
-    none => identical(self, old self)
+    none => @has_nothing_open(now) and identical(self, old self)
     some(:fired(handle, alarm)) => alarm.window.earliest <= now <= alarm.window.latest
       and @has_used_up(handle, alarm, 1, old self)
     some(:missed(handle, alarm, count)) =>
@@ -261,7 +277,7 @@ fn Planner.schedule(edit self, index: u16, alarm: Alarm<Chore>) {
   proved require index < @slots.size and @slots[index].alarm is not none and alarm.is_well_formed()
 
   @slots[index].alarm = alarm
-  @rank(index)
+  rank(edit @openings, edit @deadlines, index, alarm.window)
 }
 
 fn Planner.release(edit self, index: u16) {
@@ -271,20 +287,21 @@ fn Planner.release(edit self, index: u16) {
   @slots[index].generation += 1
   @size -= 1
   @vacant[@size] = index
-  @rank(index)
+  rank(edit @openings, edit @deadlines, index, none)
 }
 
-// Brings both orderings up to date with a slot that has changed.
-fn Planner.rank(edit self, index: u16) {
-  require index < @slots.size
+// Brings both orderings up to date with a slot that has changed. It can't take the whole planner,
+// whose claims don't hold until it's done.
+fn rank(edit openings: Tournament, edit deadlines: Tournament, index: u16, window: Window?) {
+  require index < openings.capacity() and index < deadlines.capacity()
 
-  (opening, deadline) = match @slots[index].alarm {
-    some(alarm) => (u64(alarm.window.earliest), u64(alarm.window.latest))
+  (opening, deadline) = match window {
+    some(Window { earliest, latest }) => (u64(earliest), u64(latest))
     none => (no_key, no_key)
   }
 
-  @openings.set(index, opening)
-  @deadlines.set(index, deadline)
+  openings.set(index, opening)
+  deadlines.set(index, deadline)
 }
 
 // The claims above are written in these terms, which are never compiled.
@@ -304,6 +321,24 @@ spec fn Alarm.has_missed(self, count: Int, now: Int) -> Bool {
 // The handle's slot has moved on to a later generation, so the handle refers to nothing.
 pub spec fn Planner.has_expired(self, handle: Handle) -> Bool {
   handle.index < @slots.size and handle.generation < @slots[handle.index].generation
+}
+
+pub spec fn Planner.has_deadline_at(self, time: Int) -> Bool {
+  any handle: Handle { @get(handle) is some(alarm) and alarm.window.latest == time }
+}
+
+// No waiting alarm's window closed before `now`.
+pub spec fn Planner.has_nothing_overdue(self, now: Int) -> Bool {
+  every handle: Handle {
+    if @get(handle) is some(alarm) { now <= alarm.window.latest }
+  }
+}
+
+// Every waiting alarm's window opens after `now`.
+pub spec fn Planner.has_nothing_open(self, now: Int) -> Bool {
+  every handle: Handle {
+    if @get(handle) is some(alarm) { now < alarm.window.earliest }
+  }
 }
 
 // Every other alarm is as it was, and no handle that had expired has come back.
