@@ -47,3 +47,22 @@ pub fn expired_handle_stays_harmless(
 
   proof_only(false)
 }
+
+// A wake-up at any time, however early or late, ends after at most two events for each alarm. It
+// leaves nothing open, so the watch can then sleep for at least a tick.
+pub fn wake_up_ends(edit planner: Planner<Int>, now: Tick) -> Int {
+  claim terminates
+  claim result <= 2 * (old planner).size
+  claim planner.has_nothing_open(now)
+  claim if planner.next_wake() is some(time) { now < time }
+
+  var events = 0
+  while planner.next_event(now) is not none {
+    invariant events + planner.most_events_left(now) <= 2 * (old planner).size
+    decreases planner.most_events_left(now)
+
+    events += 1
+  }
+
+  events
+}

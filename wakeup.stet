@@ -210,6 +210,9 @@ pub fn Planner.next_event(edit self, now: Tick) -> Event<Chore>? {
     now < next.window.earliest
   }
 
+  // A wake-up comes to an end, since each event leaves fewer to come.
+  claim if result is not none { @most_events_left(now) < (old self).most_events_left(now) }
+
   // Chores take time, so an alarm that's at its deadline goes ahead of those that could wait.
   urgent = @deadlines.winner()
   is_urgent_open = @slots[urgent].alarm is some(soonest) and soonest.window.earliest <= now
@@ -339,6 +342,19 @@ pub spec fn Planner.has_nothing_open(self, now: Int) -> Bool {
   every handle: Handle {
     if @get(handle) is some(alarm) { now < alarm.window.earliest }
   }
+}
+
+// A limit on the events that a wake-up at `now` has yet to give.
+pub spec fn Planner.most_events_left(self, now: Int) -> Int {
+  claim 0 <= result <= 2 * @size
+
+  @slots.sum(slot => slot.most_events_left(now))
+}
+
+// An overdue alarm may give two, since its next window can be open by the time that it's missed.
+spec fn Slot.most_events_left(self, now: Int) -> Int {
+  alarm = @alarm else return 0
+  Int(alarm.window.earliest <= now) + Int(alarm.window.latest < now)
 }
 
 // Every other alarm is as it was, and no handle that had expired has come back.
