@@ -1,6 +1,6 @@
 // Laws about several calls. This file is only here for its proofs, and users can't import it.
 
-import ./wakeup { Alarm, Handle, Planner, Tick, Window }
+import ./wakeup { Alarm, Capacity, Event, Handle, Planner, Tick, Window }
 
 pub type Call =
   | add(Alarm<Int>, Tick)
@@ -65,4 +65,98 @@ pub fn wake_up_ends(edit planner: Planner<Int>, now: Tick) -> Int {
   }
 
   events
+}
+
+// A watch that never sleeps past `next_wake`. It may do anything else, such as waking early,
+// changing alarms in the middle of a wake-up, or setting its clock back.
+pub type PunctualWatch { planner: Planner<Int>, now: Tick }
+  claim @planner.has_nothing_overdue(@now)
+
+pub type Step =
+  | add(Alarm<Int>)
+  | cancel(Handle)
+  | move(Handle, Window)
+  | next_event
+  // The clock goes to this time, unless `next_wake` comes first.
+  | sleep_until(Tick)
+
+pub fn PunctualWatch.new(capacity: Capacity, now: Tick) -> PunctualWatch {
+  PunctualWatch { planner: Planner<Int>.new(capacity), now }
+}
+
+// A punctual watch never misses an alarm.
+pub fn PunctualWatch.apply(edit self, step: Step) -> Event<Int>? {
+  claim result is not some(:missed(_, _, _))
+
+  match step {
+    :add(alarm) => _ = @planner.add(alarm, @now) catch _ { return none }
+    :cancel(handle) => _ = @planner.cancel(handle)
+    :move(handle, window) => @planner.move(handle, window, @now) catch _ {}
+    :next_event => return @planner.next_event(@now)
+    :sleep_until(time) => @now = min(time, @planner.next_wake() else time)
+  }
+
+  none
+}
+
+// Returns the times at which one alarm fired, during any steps that don't cancel or move it. It
+// fires exactly once in each window. After a move, this holds again from the new window.
+pub fn PunctualWatch.firing_times(
+  edit self,
+  handle: Handle,
+  alarm: Alarm<Int>,
+  steps: [Step],
+) -> List<Tick> {
+  proved require @planner.get(handle) == alarm
+  proved require every step in steps { not step.changes(handle) }
+
+  // The nth firing is inside the nth window, so no window has two.
+  claim every n, time in result {
+    has_window(alarm, n) and opening(alarm, n) <= time <= deadline(alarm, n)
+  }
+
+  // No window has closed without its firing.
+  claim if has_window(alarm, result.size) { @now <= deadline(alarm, result.size) }
+
+  var times = List<Tick>()
+  for step in steps {
+    invariant waits_for_window(@planner, handle, alarm, times.size)
+    invariant every n, time in times {
+      has_window(alarm, n) and opening(alarm, n) <= time <= deadline(alarm, n)
+    }
+
+    if @apply(step) is some(:fired(named, _)) and named == handle { times.push(@now) }
+  }
+
+  times
+}
+
+spec fn Step.changes(self, handle: Handle) -> Bool {
+  match self {
+    :cancel(named) | :move(named, _) => named == handle
+    :add(_) | :next_event | :sleep_until(_) => false
+  }
+}
+
+// An alarm's windows are numbered from 0. A repeating one has as many as fit on the clock.
+spec fn has_window(alarm: Alarm<Int>, n: Int) -> Bool {
+  n == 0 or (n > 0 and alarm.period is not none and deadline(alarm, n) <= Int.max_value())
+}
+
+spec fn opening(alarm: Alarm<Int>, n: Int) -> Int {
+  alarm.window.earliest + n * (alarm.period else 0)
+}
+
+spec fn deadline(alarm: Alarm<Int>, n: Int) -> Int {
+  alarm.window.latest + n * (alarm.period else 0)
+}
+
+// The alarm has reached its nth window, or is over if it has no such window.
+spec fn waits_for_window(planner: Planner<Int>, handle: Handle, alarm: Alarm<Int>, n: Int) -> Bool {
+  if not has_window(alarm, n) { return planner.has_expired(handle) }
+
+  planner.get(handle) is some(waiting)
+    and waiting.period == alarm.period
+    and waiting.window.earliest == opening(alarm, n)
+    and waiting.window.latest == deadline(alarm, n)
 }
