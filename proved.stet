@@ -131,6 +131,89 @@ pub fn PunctualWatch.firing_times(
   times
 }
 
+// Runs the README's loop up to `until`, and returns how many times it woke, or none if it missed an
+// alarm. It serves every window that closes by then, and no rival plan does so in fewer wake-ups.
+pub fn wakes_fewest_times(edit planner: Planner<Int>, until: Tick, rival: [Tick]) -> Int? {
+  proved require serves_all(rival, planner, until)
+  claim terminates
+  claim result is some(count) and count <= rival.size
+  claim if planner.next_wake() is some(time) { until < time }
+
+  var wakes = 0
+  spec var previous = -1
+  while planner.next_wake() is some(now) and now <= until {
+    invariant serves_all(rival, planner, until) and planner.has_nothing_open(previous)
+    invariant previous <= until and wakes <= rival.count(time => time <= previous)
+    decreases until - previous
+
+    proof rival_wakes_too(rival, planner, until, previous, now)
+    while planner.next_event(now) is some(event) {
+      invariant serves_all(rival, planner, until) and planner.has_nothing_overdue(now)
+      decreases planner.most_events_left(now)
+
+      :fired(handle, alarm) = event else return none
+      proof serves_the_rest(rival, alarm, planner.get(handle), until)
+    }
+
+    wakes += 1
+    spec previous = now
+  }
+
+  wakes
+}
+
+// Each wake-up is at the deadline of a window that opened after the previous wake-up. The rival has
+// to wake in that window too.
+proof fn rival_wakes_too(
+  rival: [Tick],
+  planner: Planner<Int>,
+  until: Int,
+  previous: Int,
+  now: Int,
+) {
+  require serves_all(rival, planner, until) and planner.has_nothing_open(previous)
+  require planner.has_deadline_at(now) and now <= until
+  claim previous < now
+  claim rival.count(time => time <= previous) < rival.count(time => time <= now)
+
+  prove every handle: Handle {
+    if planner.get(handle) is some(alarm) { serves_window(rival, alarm, 0, until) }
+  }
+
+  prove any time in rival { previous < time <= now }
+}
+
+// Once an alarm has fired, its window n is the one that was n + 1.
+proof fn serves_the_rest(plan: [Tick], alarm: Alarm<Int>, rest: Alarm<Int>?, until: Int) {
+  require serves(plan, alarm, until)
+  require if rest is some(next) { (alarm.period else 0) > 0 and is_at_window(next, alarm, 1) }
+  claim if rest is some(next) { serves(plan, next, until) }
+
+  if rest is some(next) {
+    prove every n: Int { serves_window(plan, next, n, until) } by {
+      if has_window(next, n) { prove serves_window(plan, alarm, n + 1, until) }
+    }
+  }
+}
+
+// A plan is a list of times to wake at, in any order. It serves the alarms if it has a time in each
+// of their windows that closes by `until`.
+spec fn serves_all(plan: [Tick], planner: Planner<Int>, until: Int) -> Bool {
+  every handle: Handle {
+    if planner.get(handle) is some(alarm) { serves(plan, alarm, until) }
+  }
+}
+
+spec fn serves(plan: [Tick], alarm: Alarm<Int>, until: Int) -> Bool {
+  every n: Int { serves_window(plan, alarm, n, until) }
+}
+
+spec fn serves_window(plan: [Tick], alarm: Alarm<Int>, n: Int, until: Int) -> Bool {
+  if has_window(alarm, n) and deadline(alarm, n) <= until {
+    any time in plan { opening(alarm, n) <= time <= deadline(alarm, n) }
+  }
+}
+
 spec fn Step.changes(self, handle: Handle) -> Bool {
   match self {
     :cancel(named) | :move(named, _) => named == handle
@@ -155,8 +238,11 @@ spec fn deadline(alarm: Alarm<Int>, n: Int) -> Int {
 spec fn waits_for_window(planner: Planner<Int>, handle: Handle, alarm: Alarm<Int>, n: Int) -> Bool {
   if not has_window(alarm, n) { return planner.has_expired(handle) }
 
-  planner.get(handle) is some(waiting)
-    and waiting.period == alarm.period
+  planner.get(handle) is some(waiting) and is_at_window(waiting, alarm, n)
+}
+
+spec fn is_at_window(waiting: Alarm<Int>, alarm: Alarm<Int>, n: Int) -> Bool {
+  waiting.period == alarm.period
     and waiting.window.earliest == opening(alarm, n)
     and waiting.window.latest == deadline(alarm, n)
 }
