@@ -118,6 +118,7 @@ pub fn Planner.add(edit self, alarm: Alarm<Chore>, now: Tick) -> Handle fails Re
 
   claim succeeds == (is_possible and old @size < @capacity())
   claim (fails :full) == (is_possible and old @size == @capacity())
+  claim if fails refusal { is_possible or alarm.is_first_fault(refusal, now) }
   claim if succeeds {
     identical(@get(result), some(alarm))
       and @size == old @size + 1
@@ -163,7 +164,8 @@ pub fn Planner.move(edit self, handle: Handle, window: Window, now: Tick) fails 
   claim if (old self).get(handle) is some(before) {
     after = Alarm { ..before, window }
     succeeds == (after.is_well_formed() and now <= window.latest)
-      and if succeeds { identical(@get(handle), some(after)) }
+      and (if succeeds { identical(@get(handle), some(after)) })
+      and if fails refusal { after.is_first_fault(refusal, now) }
   }
 
   claim if succeeds { @differs_only_at(handle, old self) } else { identical(self, old self) }
@@ -208,6 +210,11 @@ pub fn Planner.next_event(edit self, now: Tick) -> Event<Chore>? {
   // An alarm that has just fired isn't due again in the same wake-up.
   claim if result is some(:fired(handle, _)) and @get(handle) is some(next) {
     now < next.window.earliest
+  }
+
+  // An alarm that could wait never goes ahead of one that's at or past its deadline.
+  claim if result is some(:fired(_, alarm)) and now < alarm.window.latest {
+    (old self).has_nothing_overdue(now + 1)
   }
 
   // A wake-up comes to an end, since each event leaves fewer to come.
@@ -313,6 +320,16 @@ fn rank(edit openings: Tournament, edit deadlines: Tournament, index: u16, windo
 spec fn Alarm.is_well_formed(self) -> Bool {
   @window.earliest <= @window.latest
     and if @period is some(period) { @window.latest < @window.earliest + period }
+}
+
+// The refusal names a fault that the alarm has, and the faults are tried in this order.
+spec fn Alarm.is_first_fault(self, refusal: Refusal, now: Int) -> Bool {
+  match refusal {
+    :backward_window => @window.latest < @window.earliest
+    :window_passed => @window.earliest <= @window.latest < now
+    :windows_overlap => max(@window.earliest, now) <= @window.latest and not @is_well_formed()
+    :full | :stale_handle => false
+  }
 }
 
 // Exactly `count` of the alarm's windows closed before `now`, and that's at least one.
