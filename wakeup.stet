@@ -104,6 +104,7 @@ pub fn Planner.capacity(self) -> Size { @slots.size }
 // Returns the alarm that's waiting under this handle, or none if the handle is stale.
 pub fn Planner.get(self, handle: Handle) -> Alarm<Chore>? {
   claim never allocates
+  claim never panics
   claim terminates
 
   slot = try @slots.get(handle.index)
@@ -113,6 +114,7 @@ pub fn Planner.get(self, handle: Handle) -> Alarm<Chore>? {
 // Adds an alarm, whose window may already be open. A refusal changes nothing.
 pub fn Planner.add(edit self, alarm: Alarm<Chore>, now: Tick) -> Handle fails Refusal {
   claim never allocates
+  claim never panics
   claim terminates
   spec is_possible = alarm.is_well_formed() and now <= alarm.window.latest
 
@@ -142,6 +144,7 @@ pub fn Planner.add(edit self, alarm: Alarm<Chore>, now: Tick) -> Handle fails Re
 // Removes an alarm. Returns false, and changes nothing, if it was already over or cancelled.
 pub fn Planner.cancel(edit self, handle: Handle) -> Bool {
   claim never allocates
+  claim never panics except [next_generation]
   claim terminates
   claim result == ((old self).get(handle) is not none)
   claim if result {
@@ -159,6 +162,7 @@ pub fn Planner.cancel(edit self, handle: Handle) -> Bool {
 // If it repeats, its later windows follow from the new one. A refusal changes nothing.
 pub fn Planner.move(edit self, handle: Handle, window: Window, now: Tick) fails Refusal {
   claim never allocates
+  claim never panics
   claim terminates
   claim (fails :stale_handle) == ((old self).get(handle) is none)
   claim if (old self).get(handle) is some(before) {
@@ -180,6 +184,7 @@ pub fn Planner.move(edit self, handle: Handle, window: Window, now: Tick) fails 
 // after any change.
 pub fn Planner.next_wake(self) -> Tick? {
   claim never allocates
+  claim never panics
   claim terminates
   claim (result is none) == (@size == 0)
   claim match result {
@@ -198,6 +203,7 @@ pub fn Planner.next_wake(self) -> Tick? {
 // the same `now` throughout a wake-up. Alarms may be added, moved and cancelled between calls.
 pub fn Planner.next_event(edit self, now: Tick) -> Event<Chore>? {
   claim never allocates
+  claim never panics except [next_generation]
   claim terminates
   claim match result {
     none => @has_nothing_open(now) and identical(self, old self)
@@ -294,10 +300,16 @@ fn Planner.release(edit self, index: u16) {
   proved require index < @slots.size and @slots[index].alarm is not none
 
   @slots[index].alarm = none
-  @slots[index].generation += 1
+  @slots[index].generation = next_generation(@slots[index].generation)
   @size -= 1
   @vacant[@size] = index
   rank(edit @openings, edit @deadlines, index, none)
+}
+
+// This panics if a slot is used 2^63 times, since wrapping around would revive old handles. It's a
+// function so that the claims can allow that panic and no other.
+fn next_generation(generation: Int) -> Int {
+  generation.checked_add(1) else panic("a slot has run out of generations")
 }
 
 // Brings both orderings up to date with a slot that has changed. It can't take the whole planner,
