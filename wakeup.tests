@@ -177,4 +177,33 @@ test "a repeating alarm ends with the clock" {
   expect wake(edit planner, last) == "missed:ss" and planner.size == 0
 }
 
+test "an open alarm waits for its window again if the clock goes back" {
+  var planner = Planner<Char>.new(2)
+  _ = planner.add(once('a', 10, 20), 0)
+  _ = planner.add(once('b', 15, 30), 0)
+  expect planner.next_event(20) is some(:fired(_, alarm)) and alarm.chore == 'a'
+  expect wake(edit planner, 14) == "" and planner.next_wake() == 30
+  expect wake(edit planner, 15) == "b"
+}
+
+test "a window that fired or was missed isn't reported again if the clock goes back" {
+  (first, events, next) = each((20, "r a", 120), (125, "missed:rr missed:a", 220))
+  var planner = Planner<Char>.new(2)
+  _ = planner.add(repeating('r', 10, 20, 100), 0)
+  _ = planner.add(once('a', 10, 25), 0)
+  expect wake(edit planner, first) == events
+  for now in reverse 0..first { expect wake(edit planner, now) == "" }
+  expect planner.next_wake() == next and wake(edit planner, next) == "r"
+}
+
+test "a window that had closed can be used again if the clock goes back" {
+  var planner = Planner<Char>.new(2)
+  handle = planner.add(once('a', 200, 210), 100)
+  expect wake(edit planner, 100) == ""
+  expect planner.add(once('b', 10, 20), 100) fails :window_passed
+  _ = planner.add(once('b', 10, 20), 5)
+  planner.move(handle, Window { earliest: 15, latest: 30 }, 5)
+  expect planner.next_wake() == 20 and wake(edit planner, 20) == "b a"
+}
+
 expect "{Refusal.full}" == "the alarm table is full"

@@ -27,6 +27,7 @@ type Step =
   | take_one_event
   | wake_when_told
   | wait(Period)
+  | set_clock_back(Period)
 
 fn Entry.alarm(self) -> Alarm<Int> {
   Alarm { chore: @id, window: Window { earliest: @earliest, latest: @latest }, period: @period }
@@ -134,6 +135,8 @@ fn Pair.apply(edit self, step: Step) {
       while @take_event() is some(missed) { expect missed == 0 or has_overslept }
     }
     :wait(ticks) => @now += ticks
+    // A window can close 4 ticks before now, and that mustn't be negative.
+    :set_clock_back(ticks) => @now = max(@now - ticks, 4)
   }
 
   expect @planner.size == @entries.size
@@ -170,6 +173,7 @@ test "it still agrees over a long run that fills a few hundred slots" {
       12..=21 => :cancel(pick)
       22..=39 => :move(pick, rng.below(13), rng.below(13))
       40..=59 => :add(rng.below(13), rng.below(6), rng.below(17))
+      60 => :set_clock_back(rng.below(17))
       else => :add(rng.below(13), rng.below(13), none)
     })
 
