@@ -1,5 +1,5 @@
 // Fills the largest table, and keeps it busy. Every alarm that wasn't cancelled has to fire exactly
-// once, inside its window.
+// once, inside its window, and in the fewest wake-ups.
 
 import random
 import wakeup { Alarm, Handle, Planner, Window }
@@ -10,6 +10,20 @@ const rounds = 4
 fn random_window(edit rng: random.Rng, now: Int) -> Window {
   earliest = now + rng.below(1_000_000)
   Window { earliest, latest: earliest + rng.below(1000) }
+}
+
+// Counts windows that share no tick with each other. Any plan needs a wake-up for each, so one that
+// has no more than that is the best. Unlike the planner, this works back from the last to open.
+fn count_disjoint(windows: [Window]) -> Int {
+  var count = 0, free_before = Int.max_value()
+  for window in reverse windows.sorted_by(window => window.earliest) {
+    if window.latest < free_before {
+      count += 1
+      free_before = window.earliest
+    }
+  }
+
+  count
 }
 
 fn main() {
@@ -52,8 +66,11 @@ fn main() {
       }
     }
 
+    fewest = count_disjoint(owed.filter_map(window => window))
+    var wakes = 0
     while planner.next_wake() is some(deadline) {
       now = deadline
+      wakes += 1
       while planner.next_event(now) is some(event) {
         :fired(_, alarm) = event else panic("an alarm was missed")
         window = owed[alarm.chore].take() else panic("an alarm fired that wasn't owed")
@@ -62,6 +79,7 @@ fn main() {
     }
 
     if owed.any(window => window is not none) { panic("an alarm was lost") }
+    if wakes != fewest { panic("it woke {wakes} times, and the fewest is {fewest}") }
     stale = handles
   }
 }
