@@ -121,9 +121,6 @@ pub fn PunctualWatch.firing_times(
   var times = List<Tick>()
   for step in steps {
     invariant waits_for_window(@planner, handle, alarm, times.size)
-    invariant every n, time in times {
-      has_window(alarm, n) and opening(alarm, n) <= time <= deadline(alarm, n)
-    }
 
     if @apply(step) is some(:fired(named, _)) and named == handle { times.push(@now) }
   }
@@ -146,7 +143,10 @@ pub fn wakes_fewest_times(edit planner: Planner<Int>, until: Tick, rival: [Tick]
     invariant previous <= until and wakes <= rival.count(time => time <= previous)
     decreases until - previous
 
-    proof rival_wakes_too(rival, planner, until, previous, now)
+    // This is the deadline of a window that opened after the previous wake-up. The rival has to
+    // wake in that window too.
+    prove any time in rival { previous < time <= now }
+
     while planner.next_event(now) is some(event) {
       invariant serves_all(rival, planner, until) and planner.has_nothing_overdue(now)
       decreases planner.most_events_left(now)
@@ -160,27 +160,6 @@ pub fn wakes_fewest_times(edit planner: Planner<Int>, until: Tick, rival: [Tick]
   }
 
   wakes
-}
-
-// Each wake-up is at the deadline of a window that opened after the previous wake-up. The rival has
-// to wake in that window too.
-proof fn rival_wakes_too(
-  rival: [Tick],
-  planner: Planner<Int>,
-  until: Int,
-  previous: Int,
-  now: Int,
-) {
-  require serves_all(rival, planner, until) and planner.has_nothing_open(previous)
-  require planner.has_deadline_at(now) and now <= until
-  claim previous < now
-  claim rival.count(time => time <= previous) < rival.count(time => time <= now)
-
-  prove every handle: Handle {
-    if planner.get(handle) is some(alarm) { serves_window(rival, alarm, 0, until) }
-  }
-
-  prove any time in rival { previous < time <= now }
 }
 
 // Once an alarm has fired, its window n is the one that was n + 1.

@@ -57,25 +57,20 @@ pub fn Tournament.set(edit self, slot: u16, key: u64) {
   var node = @keys.size + slot, best = slot, best_key = key
   while node > 1 {
     invariant best == @winners[node] and best_key == @keys[best]
-    invariant every leaf in 0..@keys.size { @winners[@keys.size + leaf] == leaf }
+
+    // Only the matches above this node are still to be replayed.
     invariant every other in 1..@keys.size {
       is_under(node / 2, other) or is_settled(@keys, @winners, other)
     }
 
+    // The rival comes from the parent's other child.
     prove (node ^ 1) == if node % 2 == 0 { node + 1 } else { node - 1 }
-    spec before = @winners
     rival = @winners[node ^ 1]
     rival_key = @keys[rival]
     best = if rival_key < best_key { rival } else { best }
     best_key = min(rival_key, best_key)
     node >>= 1
     @winners[node] = best
-    prove is_settled(@keys, @winners, node)
-    prove every other in 1..@keys.size {
-      if other != node and other != node / 2 and is_settled(@keys, before, other) {
-        is_settled(@keys, @winners, other)
-      }
-    }
   }
 }
 
@@ -116,8 +111,5 @@ proof fn root_is_lowest(tree: Tournament, node: Int) {
   require 1 <= node < tree.winners.size
   claim tree.keys[tree.winners[1]] <= tree.keys[tree.winners[node]]
 
-  if node > 1 {
-    root_is_lowest(tree, node / 2)
-    prove is_settled(tree.keys, tree.winners, node / 2)
-  }
+  if node > 1 { root_is_lowest(tree, node / 2) }
 }
