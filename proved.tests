@@ -1,0 +1,23 @@
+// A watch that did nothing would satisfy some of the laws, so check that theirs really run.
+
+const every_hundred = Alarm { chore: 0, window: Window { earliest: 10, latest: 20 }, period: 100 }
+
+test "the punctual watch wakes early, is stopped at a deadline, and sets its clock back" {
+  var watch = PunctualWatch.new(1, 0), steps = List<Step>()
+  handle = watch.planner.add(every_hundred, 0)
+  for time in [5, 12, 999, 15, 215] { steps.append([:sleep_until(time), :next_event]) }
+  expect watch.firing_times(handle, every_hundred, steps) == [12, 120, 215]
+}
+
+test "an overslept alarm can give both of its two events" {
+  var planner = Planner<Int>.new(1)
+  _ = planner.add(every_hundred, 0)
+  expect wake_up_ends(edit planner, 115) == 2
+}
+
+test "the planner beats a rival that wakes for each window" {
+  var planner = Planner<Int>.new(2)
+  _ = planner.add(every_hundred, 0)
+  _ = planner.add(Alarm { chore: 1, window: Window { earliest: 50, latest: 115 } }, 0)
+  expect wakes_fewest_times(edit planner, 300, [10, 50, 110, 210]) == 3
+}
