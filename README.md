@@ -96,27 +96,55 @@ The average sleep grew from 19 seconds to 49.
 
 ## What's proved and what's tested
 
-Proved, for every capacity, with chores of `Int` and of the demo's type:
+Proved of each call, for every capacity and any time, even one that's earlier than the last
+(wakeup.stet):
 
+- `next_wake` is the soonest deadline, and is none only if the table is empty.
+- `next_event` returns none only if no window has opened. Alarms that are at or past their deadlines
+  come before those that could wait.
 - An alarm that fires is inside its window. One that's reported missed has missed exactly as many
   windows as the report says.
 - No window is reported twice. After an event, a one-off alarm is gone, and a repeating one has gone
   on to its next window, or ended if the clock has no room for that.
-- Adding, moving, cancelling or firing one alarm leaves all the others as they were, and a refusal
-  changes nothing.
+- Adding, moving, cancelling or firing one alarm leaves all the others as they were. A refusal
+  changes nothing, and gives the first reason that applies.
 - A valid alarm is accepted exactly when the table has room.
-- The handle of an alarm that's over or cancelled can't cancel or move anything, and no event names
-  it, whatever calls come between (proved.stet).
-- `add`, `move`, `cancel`, `get`, `next_wake` and `next_event` always finish, and never allocate.
+- `add`, `move`, `cancel`, `get`, `next_wake` and `next_event` always finish. They never panic, but
+  for the checks at run time below.
 
-Only tested, since it rests on the trees' ordering:
+Proved of a series of calls, of any length (proved.stet):
 
-- `next_wake` is the soonest deadline, and `next_event` finds every open alarm, so that none is
-  missed if you wake on time. This is compared with a plain list (tests/model.tests), and run on a
-  full table of 65,536 slots (test/largest.stet).
-- The number of wake-ups is the smallest possible. This is compared with a search of every plan, for
-  all 65,780 choices of up to five windows on six ticks, and for generated cases with repeats, moves
-  and cancellations (tests/fewest.tests).
+- **Each alarm fires exactly once.** If you never sleep past `next_wake`, no alarm is missed, and
+  one that you don't cancel or move fires once in each of its windows. A moved one does so from its
+  new window. That holds even if you wake early, change other alarms or set the clock back.
+- **A wake-up ends.** If you add and move nothing during it, it has at most twice as many events as
+  there are alarms, and `next_wake` is then in the future, or none.
+- **The wake-ups are the fewest possible.** Take the alarms in the table, repeating or not, and
+  their windows that close by any given time. Waking at `next_wake` serves them all, and no other
+  plan does so in fewer wake-ups. This doesn't cover waking early, or alarms that are added, moved
+  or cancelled along the way.
+- **A stale handle is harmless.** The handle of an alarm that's over or cancelled can't cancel or
+  move anything, and no event names it, whatever calls come between.
+
+Where the proofs stop:
+
+- They're for chores of `Int`, and those about one call also for the demo's type. The planner never
+  looks inside a chore.
+- They take "the alarms in the table" to be what `get` returns, and don't cover a handle from
+  another planner.
+- Your own loop, timer and clock aren't covered, and nor is how long a call takes.
+
+Checked by the compiler: those six calls never allocate, as they're built in this project. To check
+that in your firmware, put `claim never allocates` on the function that calls them.
+
+Only tested: the demo and its figures (test/year.sh). Other tests back up the proofs, in case a
+claim says the wrong thing:
+
+- tests/model.tests compares every call with a plain list, on a clock that can go back.
+- tests/fewest.tests compares the wake-ups with a search of every plan, for all 65,780 choices of up
+  to five windows on six ticks, and for generated cases with repeats, moves and cancellations.
+- test/largest.stet fills 65,536 slots, and checks that each alarm fires once, in the fewest
+  wake-ups.
 
 Checked at run time: a negative time or a capacity out of range panics in the caller, and a slot
 that has been reused 2^63 times would panic rather than revive an old handle.

@@ -48,8 +48,8 @@ pub fn expired_handle_stays_harmless(
   proof_only(false)
 }
 
-// A wake-up at any time, however early or late, ends after at most two events for each alarm. It
-// leaves nothing open, so the watch can then sleep for at least a tick.
+// A wake-up at any time, however early or late, ends after at most twice as many events as there
+// are alarms. It leaves nothing open, so the watch can then sleep for at least a tick.
 pub fn wake_up_ends(edit planner: Planner<Int>, now: Tick) -> Int {
   claim terminates
   claim result <= 2 * (old planner).size
