@@ -66,6 +66,7 @@ That does four chores in two wake-ups:
 - **A repeating alarm** has a `period`, which has to be more than `latest - earliest`. It keeps one
   slot and one handle until you cancel it, and doesn't drift. Windows that you slept through come as
   one `:missed`, with their count.
+- **A planner** can be moved, or lent with `edit`. The compiler refuses to copy it.
 - **A handle** belongs to the planner that gave it. Another planner can't tell it from its own.
 
 `next_wake` takes constant time. Adding, moving, cancelling and firing each update two tournament
@@ -135,7 +136,8 @@ Where the proofs stop:
 - Your own loop, timer and clock aren't covered, and nor is how long a call takes.
 
 Checked by the compiler: those six calls never allocate, as they're built in this project. To check
-that in your firmware, put `claim never allocates` on the function that calls them.
+that in your firmware, put `claim never allocates` on the function that calls them. No program can
+copy a planner (test/copy.sh).
 
 Only tested: the demo and its figures (test/year.sh). Other tests back up the proofs, in case a
 claim says the wrong thing:

@@ -56,7 +56,9 @@ Refusal is Shown {
 // wrap around, which would revive old handles.
 type Slot<Chore: Plain> { generation: Int, alarm: Alarm<Chore>? }
 
-pub type Planner<Chore: Plain> {
+// This is unique because a copy would allocate, fire the same alarms again and give out the same
+// handles.
+pub unique type Planner<Chore: Plain> {
   slots: List<Slot<Chore>>,
   // vacant[size..] is a stack of the empty slots, whose top comes first.
   vacant: List<u16>,
