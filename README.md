@@ -110,8 +110,8 @@ Proved of each call, for every capacity and any time, even one that's earlier th
 - Adding, moving, cancelling or firing one alarm leaves all the others as they were. A refusal
   changes nothing, and gives the first reason that applies.
 - A valid alarm is accepted exactly when the table has room.
-- `add`, `move`, `cancel`, `get`, `next_wake` and `next_event` always finish. They never panic, but
-  for the checks at run time below.
+- `add`, `move`, `cancel`, `get`, `next_wake` and `next_event` always finish. They and `new` never
+  panic, unless one slot is used 2^63 times. That panics rather than revive an old handle.
 
 Proved of a series of calls, of any length (proved.stet):
 
@@ -148,5 +148,4 @@ claim says the wrong thing:
 - test/largest.stet fills 65,536 slots, and checks that each alarm fires once, in the fewest
   wake-ups.
 
-Checked at run time: a negative time or a capacity out of range panics in the caller, and a slot
-that has been reused 2^63 times would panic rather than revive an old handle.
+Checked at run time: a negative time or a capacity out of range panics in the caller.

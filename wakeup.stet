@@ -89,7 +89,9 @@ pub unique type Planner<Chore: Plain> {
 
 // Makes an empty table. No other call allocates.
 pub fn Planner.new(capacity: Capacity) -> Planner<Chore> {
+  claim never panics
   claim result.size == 0 and result.capacity() == capacity
+  claim every slot in result.slots { slot.generation == 0 }
   claim every handle: Handle { result.get(handle) is none }
 
   Planner {
@@ -146,7 +148,7 @@ pub fn Planner.add(edit self, alarm: Alarm<Chore>, now: Tick) -> Handle fails Re
 // Removes an alarm. Returns false, and changes nothing, if it was already over or cancelled.
 pub fn Planner.cancel(edit self, handle: Handle) -> Bool {
   claim never allocates
-  claim never panics except [next_generation]
+  claim never panics except [out_of_generations]
   claim terminates
   claim result == ((old self).get(handle) is not none)
   claim if result {
@@ -205,7 +207,7 @@ pub fn Planner.next_wake(self) -> Tick? {
 // the same `now` throughout a wake-up. Alarms may be added, moved and cancelled between calls.
 pub fn Planner.next_event(edit self, now: Tick) -> Event<Chore>? {
   claim never allocates
-  claim never panics except [next_generation]
+  claim never panics except [out_of_generations]
   claim terminates
   claim match result {
     none => @has_nothing_open(now) and identical(self, old self)
@@ -302,16 +304,19 @@ fn Planner.release(edit self, index: u16) {
   proved require index < @slots.size and @slots[index].alarm is not none
 
   @slots[index].alarm = none
-  @slots[index].generation = next_generation(@slots[index].generation)
+  generation = @slots[index].generation
+  @slots[index].generation = generation.checked_add(1) else out_of_generations(generation)
   @size -= 1
   @vacant[@size] = index
   rank(edit @openings, edit @deadlines, index, none)
 }
 
-// This panics if a slot is used 2^63 times, since wrapping around would revive old handles. It's a
-// function so that the claims can allow that panic and no other.
-fn next_generation(generation: Int) -> Int {
-  generation.checked_add(1) else panic("a slot has run out of generations")
+// A slot that's used 2^63 times has to panic, since wrapping around would revive old handles. This
+// is a function so that the claims can allow that panic, no sooner, and no other.
+fn out_of_generations(generation: Int) -> never {
+  proved require generation == Int.max_value()
+
+  panic("a slot has run out of generations")
 }
 
 // Brings both orderings up to date with a slot that has changed. It can't take the whole planner,
@@ -388,11 +393,14 @@ spec fn Slot.most_events_left(self, now: Int) -> Int {
   Int(alarm.window.earliest <= now) + Int(alarm.window.latest < now)
 }
 
-// Every other alarm is as it was, and no handle that had expired has come back.
+// Every other alarm is as it was. A generation goes up by one if this alarm has left its slot, and
+// otherwise stays, so no handle that had expired has come back.
 spec fn Planner.differs_only_at(self, handle: Handle, before: Planner<Chore>) -> Bool {
   @slots.size == before.slots.size
     and (every other: Handle { other == handle or identical(@get(other), before.get(other)) })
-    and every i, slot in before.slots { @slots[i].generation >= slot.generation }
+    and every i, slot in before.slots {
+      @slots[i].generation == slot.generation + Int(i == handle.index and @has_expired(handle))
+    }
 }
 
 // The alarm was waiting, and `count` of its windows are now behind it. It's over, unless it repeats
