@@ -59,15 +59,24 @@ That does four chores in two wake-ups:
 - **Time** is a count of ticks from 0 to 2^63 - 1, in whatever unit your clock has. Extend a 32-bit
   counter so that it doesn't wrap. A window includes both ends. One that's backward, or has already
   closed, is refused.
+- **Use a clock that nobody sets,** such as the time since boot. If it's put a year ahead by mistake
+  and then corrected, a repeating alarm stays silent for that year, unless you move it.
 - **Waking late** by even a tick makes an alarm `:missed`. If your hardware is slow to wake, set
-  its timer that much before `next_wake()`. Read the clock once for each wake-up.
+  its timer before `next_wake()` by the longest that it can take, and then stay awake until that
+  tick. A narrow window may not have opened yet, and going back to sleep could miss it.
+- **Chores take time** that the planner doesn't see. Read the clock once for each wake-up, and end
+  each window early enough for the chores that may run ahead of it. A long one can still make a
+  later alarm `:missed`.
+- **To retry a chore,** give it a window that opens after `now`. One that's already open fires in
+  the same wake-up, so a chore that keeps failing would keep the watch awake.
 - **Waking early,** as for a button, is fine. Call `next_event` then too, since whatever is open can
   share that wake-up.
 - **A repeating alarm** has a `period`, which has to be more than `latest - earliest`. It keeps one
   slot and one handle until you cancel it, and doesn't drift. Windows that you slept through come as
   one `:missed`, with their count.
 - **A planner** can be moved, or lent with `edit`. The compiler refuses to copy it.
-- **A handle** belongs to the planner that gave it. Another planner can't tell it from its own.
+- **A handle** belongs to the planner that gave it. Another planner can't tell it from its own, and
+  may cancel or move an unrelated alarm. So if you replace a planner, drop all of its handles.
 
 `next_wake` takes constant time. Adding, moving, cancelling and firing each update two tournament
 trees, in time that's logarithmic in the capacity.
@@ -115,9 +124,10 @@ Proved of each call, for every capacity and any time, even one that's earlier th
 
 Proved of a series of calls, of any length (proved.stet):
 
-- **Each alarm fires exactly once.** If you never sleep past `next_wake`, no alarm is missed, and
-  one that you don't cancel or move fires once in each of its windows. A moved one does so from its
-  new window. That holds even if you wake early, change other alarms or set the clock back.
+- **Each alarm fires exactly once.** If your clock never passes `next_wake`, whether you're asleep
+  or busy, no alarm is missed, and one that you don't cancel or move fires once in each of its
+  windows. A moved one does so from its new window. That holds even if you wake early, change other
+  alarms or set the clock back.
 - **A wake-up ends.** If you add and move nothing during it, it has at most twice as many events as
   there are alarms, and `next_wake` is then in the future, or none.
 - **The wake-ups are the fewest possible.** Take the alarms in the table, repeating or not, and
@@ -133,7 +143,8 @@ Where the proofs stop:
   looks inside a chore.
 - They take "the alarms in the table" to be what `get` returns, and don't cover a handle from
   another planner.
-- Your own loop, timer and clock aren't covered, and nor is how long a call takes.
+- "Inside its window" is about the `now` that you pass. Your own loop, timer and clock aren't
+  covered, and nor is how long a call or a chore takes.
 
 Checked by the compiler: those six calls never allocate, as they're built in this project. To check
 that in your firmware, put `claim never allocates` on the function that calls them. No program can
