@@ -4,6 +4,20 @@
 - **What if the watch oversleeps?** SPEC.md says that an alarm fires inside its window, which can't
   be done once the window has closed. We report the alarm once as *missed*, and never as fired, and
   the firmware decides whether the chore is still worth doing.
+- **Should the planner allow for slow waking and slow chores?** It wakes at the deadline itself, as
+  SPEC.md says, and takes chores to be instant. So one tick of delay misses an alarm, and a chore
+  that's queued behind a slow one is reported as fired though it starts after its window. Firmware
+  has to leave its own slack. A margin given to `new` would do that for it, but could cost wake-ups.
+- **Must a stale handle be harmless in another planner too?** Today it isn't. If firmware starts
+  over with a new planner, an old handle cancels whichever alarm got the same slot. The package
+  can't tell planners apart without help. `new` could take an id, or a `clear` call could empty the
+  table and keep old handles stale.
+- **Can the clock be set?** We assume that it's a count since boot. If it jumps a year ahead and is
+  corrected, one-off alarms are reported missed, and repeating ones are silent for that year. The
+  alternative is a call that shifts every alarm when the clock is set.
+- **Should a retry wait for the next wake-up?** An alarm that's added with an open window fires in
+  the current one, which saves a wake-up. But a chore that always adds itself again that way never
+  lets the watch sleep. Making it wait would end that, and cost some wake-ups.
 
 ## Rules that must always hold
 1. An alarm never fires outside its window.
@@ -12,7 +26,7 @@
 3. For alarms known in advance, no other plan wakes the watch fewer times.
 4. A full table refuses a new alarm and loses none of the old ones. One with room never says that
    it's full.
-5. The handle of an alarm that's gone can never cancel or move another alarm.
+5. The handle of an alarm that's gone can never cancel or move another alarm in its planner.
 6. Nothing is allocated after setup.
 
 ## Other rules
