@@ -7,9 +7,58 @@ pub type Call =
   | cancel(Handle)
   | move(Handle, Window, Tick)
   | next_event(Tick)
+  | start_over
 
-// Once an alarm is over or cancelled, its handle has expired. Whatever calls follow, no event names
-// that handle, and using it changes nothing.
+// This is the only way that firmware has to drop every alarm and start over.
+fn start_over(edit planner: Planner<Int>) { planner = Planner<Int>.new(planner.capacity()) }
+
+// Makes any call that can change a planner after setup. Returns the handle that its event named, if
+// it had one.
+pub fn make_call(edit planner: Planner<Int>, call: Call) -> Handle? {
+  claim never allocates
+
+  match call {
+    :add(alarm, now) => _ = planner.add(alarm, now) catch _ { return none }
+    :cancel(handle) => _ = planner.cancel(handle)
+    :move(handle, window, now) => planner.move(handle, window, now) catch _ {}
+    :next_event(now) => match try planner.next_event(now) {
+      :fired(handle, _) | :missed(handle, _, _) => return handle
+    }
+    :start_over => start_over(edit planner)
+  }
+
+  none
+}
+
+// Starting over empties the table, and keeps its capacity. Any handle that `add` has given has then
+// expired, whatever calls came between.
+pub fn starting_over_expires_every_handle(
+  edit planner: Planner<Int>,
+  alarm: Alarm<Int>,
+  now: Tick,
+  calls: [Call],
+) -> Handle {
+  claim if succeeds {
+    planner.has_expired(result)
+      and planner.size == 0
+      and planner.capacity() == (old planner).capacity()
+      and planner.next_wake() is none
+  }
+
+  handle = planner.add(alarm, now)
+  for call in calls {
+    invariant planner.get(handle) is not none or planner.has_expired(handle)
+    invariant planner.capacity() == (old planner).capacity()
+
+    _ = make_call(edit planner, call)
+  }
+
+  start_over(edit planner)
+  handle
+}
+
+// Once an alarm is gone, its handle has expired. Whatever calls follow, no event names that handle,
+// and using it changes nothing.
 pub fn expired_handle_stays_harmless(
   edit planner: Planner<Int>,
   stale: Handle,
@@ -23,19 +72,7 @@ pub fn expired_handle_stays_harmless(
   for call in calls {
     invariant planner.has_expired(stale)
 
-    match call {
-      :add(alarm, time) => _ = planner.add(alarm, time) catch _ { continue }
-      :cancel(handle) => _ = planner.cancel(handle)
-      :move(handle, to, time) => planner.move(handle, to, time) catch _ {}
-      :next_event(time) => {
-        event = planner.next_event(time) else continue
-        named = match event {
-          :fired(handle, _) | :missed(handle, _, _) => handle
-        }
-
-        if named == stale { return proof_only(false) }
-      }
-    }
+    if make_call(edit planner, call) == stale { return proof_only(false) }
   }
 
   spec before = planner
