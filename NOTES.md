@@ -8,10 +8,6 @@
   SPEC.md says, and takes chores to be instant. So one tick of delay misses an alarm, and a chore
   that's queued behind a slow one is reported as fired though it starts after its window. Firmware
   has to leave its own slack. A margin given to `new` would do that for it, but could cost wake-ups.
-- **Must a stale handle be harmless in another planner too?** Today it isn't. If firmware starts
-  over with a new planner, an old handle cancels whichever alarm got the same slot. The package
-  can't tell planners apart without help. `new` could take an id, or a `clear` call could empty the
-  table and keep old handles stale.
 - **Can the clock be set?** We assume that it's a count since boot. If it jumps a year ahead and is
   corrected, one-off alarms are reported missed, and repeating ones are silent for that year. The
   alternative is a call that shifts every alarm when the clock is set.
@@ -21,13 +17,16 @@
 
 ## Rules that must always hold
 1. An alarm never fires outside its window.
-2. If I wake when I'm told to, every alarm fires exactly once, unless I cancelled it. If I
-   oversleep, I'm told of each one that I missed.
+2. If I wake when I'm told to, every alarm fires exactly once, unless I cancelled it or cleared the
+   table. If I oversleep, I'm told of each one that I missed.
 3. For alarms known in advance, no other plan wakes the watch fewer times.
 4. A full table refuses a new alarm and loses none of the old ones. One with room never says that
    it's full.
-5. The handle of an alarm that's gone can never cancel or move another alarm in its planner.
-6. Nothing is allocated after setup.
+5. The handle of an alarm that's gone can never cancel or move another alarm in its planner, even
+   after I start over by clearing the table.
+6. Nothing is allocated after setup, even when I start over.
+7. After I clear the table, no earlier alarm fires, is reported missed or wakes the watch, and every
+   slot can be used again.
 
 ## Other rules
 - In a wake-up, alarms that are at or past their deadlines come before those that could wait. No

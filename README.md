@@ -52,6 +52,7 @@ That does four chores in two wake-ups:
 | `add(alarm, now)` | Returns the alarm's handle, or fails with a `Refusal` such as `:full`. |
 | `move(handle, window, now)` | Gives an alarm a new window, or fails with a `Refusal` such as `:stale_handle`. |
 | `cancel(handle)` | Removes an alarm. Returns false if it had already gone. |
+| `clear()` | Removes every alarm, to start over. |
 | `next_wake()` | Returns the time to sleep until, or none if there are no alarms. Ask again after any change. |
 | `next_event(now)` | Takes one alarm whose window has opened, or returns none. |
 | `get(handle)`, `size`, `capacity()` | Read the table. |
@@ -72,14 +73,19 @@ That does four chores in two wake-ups:
 - **Waking early,** as for a button, is fine. Call `next_event` then too, since whatever is open can
   share that wake-up.
 - **A repeating alarm** has a `period`, which has to be more than `latest - earliest`. It keeps one
-  slot and one handle until you cancel it, and doesn't drift. Windows that you slept through come as
-  one `:missed`, with their count.
+  slot and one handle until you cancel it or clear the table, and doesn't drift. Windows that you
+  slept through come as one `:missed`, with their count.
+- **To start over,** as when the watch is unpaired or reset, call `clear` and keep the same planner.
+  No waiting alarm is reported, the whole table is free, and every earlier handle is stale for good.
+  You can call it at any time, even in the middle of a wake-up, and it can't be refused.
 - **A planner** can be moved, or lent with `edit`. The compiler refuses to copy it.
 - **A handle** belongs to the planner that gave it. Another planner can't tell it from its own, and
-  may cancel or move an unrelated alarm. So if you replace a planner, drop all of its handles.
+  may cancel or move an unrelated alarm. So don't start over with `Planner.new`, which also
+  allocates.
 
 `next_wake` takes constant time. Adding, moving, cancelling and firing each update two tournament
-trees, in time that's logarithmic in the capacity.
+trees, in time that's logarithmic in the capacity. `clear` looks at every slot, and does the work of
+a `cancel` for each alarm.
 
 ## A simulated year
 

@@ -7,10 +7,7 @@ pub type Call =
   | cancel(Handle)
   | move(Handle, Window, Tick)
   | next_event(Tick)
-  | start_over
-
-// This is the only way that firmware has to drop every alarm and start over.
-fn start_over(edit planner: Planner<Int>) { planner = Planner<Int>.new(planner.capacity()) }
+  | clear
 
 // Makes any call that can change a planner after setup. Returns the handle that its event named, if
 // it had one.
@@ -24,15 +21,15 @@ pub fn make_call(edit planner: Planner<Int>, call: Call) -> Handle? {
     :next_event(now) => match try planner.next_event(now) {
       :fired(handle, _) | :missed(handle, _, _) => return handle
     }
-    :start_over => start_over(edit planner)
+    :clear => planner.clear()
   }
 
   none
 }
 
-// Starting over empties the table, and keeps its capacity. Any handle that `add` has given has then
+// Clearing empties the table, and keeps its capacity. Any handle that `add` has given has then
 // expired, whatever calls came between.
-pub fn starting_over_expires_every_handle(
+pub fn clearing_expires_every_handle(
   edit planner: Planner<Int>,
   alarm: Alarm<Int>,
   now: Tick,
@@ -53,7 +50,7 @@ pub fn starting_over_expires_every_handle(
     _ = make_call(edit planner, call)
   }
 
-  start_over(edit planner)
+  planner.clear()
   handle
 }
 

@@ -27,8 +27,8 @@ pub data Alarm<Chore: Plain> {
   period: Tick? = none,
 }
 
-// Refers to an alarm until it's over or cancelled, and to nothing ever after. Nothing ties it to
-// one planner, so use it only with the one that it came from.
+// Refers to an alarm until it's over, cancelled or cleared, and to nothing ever after. Nothing ties
+// it to one planner, so use it only with the one that it came from.
 pub type Handle { index: u16, generation: Int }
 
 Handle is Equal
@@ -87,7 +87,7 @@ pub unique type Planner<Chore: Plain> {
     }
   }
 
-// Makes an empty table. No other call allocates.
+// Makes an empty table. No other call allocates, so use `clear` to start over.
 pub fn Planner.new(capacity: Capacity) -> Planner<Chore> {
   claim never panics
   claim result.size == 0 and result.capacity() == capacity
@@ -145,7 +145,7 @@ pub fn Planner.add(edit self, alarm: Alarm<Chore>, now: Tick) -> Handle fails Re
   @handle_at(index)
 }
 
-// Removes an alarm. Returns false, and changes nothing, if it was already over or cancelled.
+// Removes an alarm. Returns false, and changes nothing, if it was already gone.
 pub fn Planner.cancel(edit self, handle: Handle) -> Bool {
   claim never allocates
   claim never panics except [out_of_generations]
@@ -160,6 +160,35 @@ pub fn Planner.cancel(edit self, handle: Handle) -> Bool {
   if @get(handle) is none { return false }
   @release(handle.index)
   true
+}
+
+// Removes every alarm, without reporting any, so that firmware can start over. Every handle that
+// was given before is stale for good. It may be called at any time, even during a wake-up.
+pub fn Planner.clear(edit self) {
+  claim never allocates
+  claim never panics except [out_of_generations]
+  claim terminates
+  claim @size == 0 and @capacity() == (old self).capacity()
+  claim every handle: Handle { @get(handle) is none }
+
+  // Each alarm leaves its slot just as if it were cancelled, and an empty slot stays as it was.
+  claim every i, slot in old @slots {
+    @slots[i].generation == slot.generation + Int(slot.alarm is not none)
+  }
+
+  for index in 0..@slots.size {
+    invariant @slots.size == (old @slots).size
+    invariant every i in 0..index { @slots[i].alarm is none }
+    invariant every i, slot in old @slots {
+      if i < index {
+        @slots[i].generation == slot.generation + Int(slot.alarm is not none)
+      } else {
+        identical(@slots[i], slot)
+      }
+    }
+
+    if @slots[index].alarm is not none { @release(u16(index)) }
+  }
 }
 
 // Gives an alarm a new window. It keeps its handle and its slot, so this works in a full table too.
@@ -204,7 +233,7 @@ pub fn Planner.next_wake(self) -> Tick? {
 }
 
 // Takes one alarm whose window has opened, or returns none if it's time to go back to sleep. Pass
-// the same `now` throughout a wake-up. Alarms may be added, moved and cancelled between calls.
+// the same `now` throughout a wake-up. The table may be changed in any way between calls.
 pub fn Planner.next_event(edit self, now: Tick) -> Event<Chore>? {
   claim never allocates
   claim never panics except [out_of_generations]

@@ -206,13 +206,10 @@ test "a window that had closed can be used again if the clock goes back" {
   expect planner.next_wake() == 20 and wake(edit planner, 20) == "b a"
 }
 
-// This is the only way that firmware has to drop every alarm and start over.
-fn start_over(edit planner: Planner<Char>) { planner = Planner<Char>.new(planner.capacity()) }
-
 test "a handle from before starting over can't cancel a new alarm" {
   var planner = Planner<Char>.new(4)
   stale = planner.add(once('a', 10, 20), 0)
-  start_over(edit planner)
+  planner.clear()
   _ = planner.add(once('b', 100, 110), 0)
   expect not planner.cancel(stale)
   expect planner.next_wake() == 110 and wake(edit planner, 110) == "b"
