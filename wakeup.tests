@@ -19,6 +19,11 @@ fn wake(edit planner: Planner<Char>, now: Tick) -> Text {
   events.join(" ")
 }
 
+// The same, but sorted, for alarms whose order isn't promised.
+fn wake_in_any_order(edit planner: Planner<Char>, now: Tick) -> Text {
+  wake(edit planner, now).words().list().sorted().join(" ")
+}
+
 test "an empty table has nothing to wake up for" {
   var planner = Planner<Char>.new(4)
   expect planner.next_wake() is none and planner.next_event(Int.max_value()) is none
@@ -102,7 +107,7 @@ test "a move that's refused leaves the alarm where it was" {
   expect planner.get(handle) == once('a', 10, 20) and planner.next_wake() == 20
 }
 
-type Ending = fired | missed | cancelled
+type Ending = fired | missed | cancelled | cleared
 
 test "a stale handle can't disturb the alarm that inherited its slot" {
   var planner = Planner<Char>.new(1)
@@ -111,6 +116,7 @@ test "a stale handle can't disturb the alarm that inherited its slot" {
     :fired => expect wake(edit planner, 10) == "a"
     :missed => expect wake(edit planner, 11) == "missed:a"
     :cancelled => expect planner.cancel(stale)
+    :cleared => planner.clear()
   }
 
   _ = planner.add(once('b', 20, 30), 11)
@@ -213,6 +219,54 @@ test "a handle from before starting over can't cancel a new alarm" {
   _ = planner.add(once('b', 100, 110), 0)
   expect not planner.cancel(stale)
   expect planner.next_wake() == 110 and wake(edit planner, 110) == "b"
+}
+
+test "a cleared table is empty, and its old handles refer to nothing" {
+  var planner = Planner<Char>.new(1)
+  stale = planner.add(once('a', 10, 20), 0)
+  planner.clear()
+  expect planner.size == 0 and planner.capacity() == 1 and planner.next_wake() is none
+
+  _ = planner.add(once('b', 100, 110), 5)
+  expect planner.get(stale) is none and not planner.cancel(stale)
+  expect planner.move(stale, Window { earliest: 50, latest: 60 }, 5) fails :stale_handle
+  expect planner.next_wake() == 110 and wake(edit planner, 110) == "b"
+}
+
+test "cleared alarms aren't reported as missed, and leave every slot free" {
+  var planner = Planner<Char>.new(3)
+  _ = planner.add(once('a', 10, 20), 0)
+  _ = planner.add(repeating('b', 10, 20, 100), 0)
+  _ = planner.add(once('c', 500, 600), 0)
+  planner.clear()
+  expect wake(edit planner, 1000) == ""
+
+  for chore in "def".chars { _ = planner.add(once(chore, 2000, 2010), 1000) }
+  expect planner.add(once('g', 2000, 2010), 1000) fails :full
+  expect wake_in_any_order(edit planner, 2010) == "d e f" and planner.next_wake() is none
+}
+
+test "a chore can clear the table in the middle of a wake-up" {
+  var planner = Planner<Char>.new(2)
+  first = planner.add(once('a', 0, 10), 0)
+  _ = planner.add(once('b', 0, 20), 0)
+  expect planner.next_event(10) == :fired(first, once('a', 0, 10))
+  planner.clear()
+  _ = planner.add(once('c', 10, 30), 10)
+  expect wake(edit planner, 10) == "c" and planner.next_wake() is none
+}
+
+test "clearing twice revives no handle, even one that was already stale" {
+  var planner = Planner<Char>.new(2)
+  cancelled = planner.add(once('a', 10, 20), 0)
+  expect planner.cancel(cancelled)
+  cleared = planner.add(once('b', 10, 20), 0)
+  planner.clear()
+  planner.clear()
+  _ = planner.add(once('c', 30, 40), 0)
+  _ = planner.add(once('d', 30, 40), 0)
+  expect not planner.cancel(cancelled) and not planner.cancel(cleared)
+  expect wake_in_any_order(edit planner, 40) == "c d"
 }
 
 expect "{Refusal.full}" == "the alarm table is full"

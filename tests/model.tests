@@ -24,6 +24,7 @@ type Step =
   | add(Span, Span, Period?)
   | cancel(u16)
   | move(u16, Span, Span)
+  | clear
   | take_one_event
   | wake_when_told
   | wait(Period)
@@ -128,6 +129,10 @@ fn Pair.apply(edit self, step: Step) {
     :move(pick, delay, width) => if @picked(pick) is some(id) {
       @move(id, @now + delay, @now + delay + width)
     }
+    :clear => {
+      @planner.clear()
+      @entries.clear()
+    }
     :take_one_event => _ = @take_event()
     :wake_when_told => if @planner.next_wake() is some(deadline) {
       has_overslept = deadline < @now
@@ -156,6 +161,16 @@ test "the planner agrees with a plain list" (capacity: SmallCapacity, steps: Lis
   for step in steps {
     pair.apply(step)
     pair.expect_same_alarms()
+  }
+}
+
+test "it still agrees when the table is filled and cleared over and over" {
+  capacity = each(1, 3, 8)
+  var pair = Pair { planner: Planner<Int>.new(capacity), capacity }
+  for _ in 0..20 {
+    for delay in 0..=capacity { pair.apply(:add(delay, 2, none)) }
+    pair.expect_same_alarms()
+    pair.apply(:clear)
   }
 }
 
