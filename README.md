@@ -125,34 +125,37 @@ Proved of each call, for every capacity and any time, even one that's earlier th
 - Adding, moving, cancelling or firing one alarm leaves all the others as they were. A refusal
   changes nothing, and gives the first reason that applies.
 - A valid alarm is accepted exactly when the table has room.
-- `add`, `move`, `cancel`, `get`, `next_wake` and `next_event` always finish. They and `new` never
-  panic, unless one slot is used 2^63 times. That panics rather than revive an old handle.
+- `clear` leaves no alarm in the table, and keeps its capacity. So by the rules above, no earlier
+  alarm is reported or wakes the watch, and every slot can be used again.
+- `add`, `move`, `cancel`, `clear`, `get`, `next_wake` and `next_event` always finish. They and
+  `new` never panic, unless one slot is used 2^63 times. That panics rather than revive a handle.
 
 Proved of a series of calls, of any length (proved.stet):
 
 - **Each alarm fires exactly once.** If your clock never passes `next_wake`, whether you're asleep
-  or busy, no alarm is missed, and one that you don't cancel or move fires once in each of its
-  windows. A moved one does so from its new window. That holds even if you wake early, change other
-  alarms or set the clock back.
-- **A wake-up ends.** If you add and move nothing during it, it has at most twice as many events as
-  there are alarms, and `next_wake` is then in the future, or none.
+  or busy, no alarm is missed, and one that you don't cancel, move or clear fires once in each of
+  its windows. A moved one does so from its new window. That holds even if you wake early, change
+  other alarms or set the clock back, and for alarms that you add after starting over.
+- **A wake-up ends.** If you don't change the table during it, it has at most twice as many events
+  as there are alarms, and `next_wake` is then in the future, or none.
 - **The wake-ups are the fewest possible.** Take the alarms in the table, repeating or not, and
   their windows that close by any given time. Waking at `next_wake` serves them all, and no other
-  plan does so in fewer wake-ups. This doesn't cover waking early, or alarms that are added, moved
-  or cancelled along the way.
-- **A stale handle is harmless.** The handle of an alarm that's over or cancelled can't cancel or
-  move anything, and no event names it, whatever calls come between.
+  plan does so in fewer wake-ups. This doesn't cover waking early, or alarms that are added, moved,
+  cancelled or cleared along the way.
+- **A stale handle is harmless.** The handle of an alarm that's over, cancelled or cleared can't
+  cancel or move anything, and no event names it, whatever calls come between.
+- **Starting over makes every earlier handle stale,** however often you fill and clear the table.
 
 Where the proofs stop:
 
-- They're for chores of `Int`, and those about one call also for the demo's type. The planner never
-  looks inside a chore.
+- They're for chores of `Int`, and those about one call, other than `clear`, also for the demo's
+  type. The planner never looks inside a chore.
 - They take "the alarms in the table" to be what `get` returns, and don't cover a handle from
   another planner.
 - "Inside its window" is about the `now` that you pass. Your own loop, timer and clock aren't
   covered, and nor is how long a call or a chore takes.
 
-Checked by the compiler: those six calls never allocate, as they're built in this project. To check
+Checked by the compiler: those seven calls never allocate, as they're built in this project. To check
 that in your firmware, put `claim never allocates` on the function that calls them. No program can
 copy a planner (test/copy.sh).
 
@@ -163,6 +166,6 @@ claim says the wrong thing:
 - tests/fewest.tests compares the wake-ups with a search of every plan, for all 65,780 choices of up
   to five windows on six ticks, and for generated cases with repeats, moves and cancellations.
 - test/largest.stet fills 65,536 slots, and checks that each alarm fires once, in the fewest
-  wake-ups.
+  wake-ups. test/largest_clear.stet clears that many, and tries every old handle on the new alarms.
 
 Checked at run time: a negative time or a capacity out of range panics in the caller.

@@ -110,6 +110,7 @@ pub type Step =
   | add(Alarm<Int>)
   | cancel(Handle)
   | move(Handle, Window)
+  | clear
   | next_event
   // The clock goes to this time, unless `next_wake` comes first.
   | sleep_until(Tick)
@@ -126,6 +127,7 @@ pub fn PunctualWatch.apply(edit self, step: Step) -> Event<Int>? {
     :add(alarm) => _ = @planner.add(alarm, @now) catch _ { return none }
     :cancel(handle) => _ = @planner.cancel(handle)
     :move(handle, window) => @planner.move(handle, window, @now) catch _ {}
+    :clear => @planner.clear()
     :next_event => return @planner.next_event(@now)
     :sleep_until(time) => @now = min(time, @planner.next_wake() else time)
   }
@@ -133,8 +135,8 @@ pub fn PunctualWatch.apply(edit self, step: Step) -> Event<Int>? {
   none
 }
 
-// Returns the times at which one alarm fired, during any steps that don't cancel or move it. It
-// fires exactly once in each window. After a move, this holds again from the new window.
+// Returns the times at which one alarm fired, during any steps that don't cancel, move or clear it.
+// It fires exactly once in each window. After a move, this holds again from the new window.
 pub fn PunctualWatch.firing_times(
   edit self,
   handle: Handle,
@@ -230,6 +232,7 @@ spec fn serves_window(plan: [Tick], alarm: Alarm<Int>, n: Int, until: Int) -> Bo
 spec fn Step.changes(self, handle: Handle) -> Bool {
   match self {
     :cancel(named) | :move(named, _) => named == handle
+    :clear => true
     :add(_) | :next_event | :sleep_until(_) => false
   }
 }

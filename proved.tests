@@ -21,3 +21,18 @@ test "the planner beats a rival that wakes for each window" {
   _ = planner.add(Alarm { chore: 1, window: Window { earliest: 50, latest: 115 } }, 0)
   expect wakes_fewest_times(edit planner, 300, [10, 50, 110, 210]) == 3
 }
+
+test "the punctual watch starts over, and sleeps past the deadline that it cleared" {
+  var watch = PunctualWatch.new(1, 0)
+  steps: List<Step> = [:add(every_hundred), :clear, :sleep_until(999)]
+  for step in steps { _ = watch.apply(step) }
+  expect watch.now == 999
+}
+
+test "a handle that's been cleared stays harmless once its slot is used again" {
+  var planner = Planner<Int>.new(1)
+  stale = clearing_expires_every_handle(edit planner, every_hundred, 0, [:next_event(20)])
+  _ = make_call(edit planner, :add(every_hundred, 0))
+  _ = make_call(edit planner, :cancel(stale))
+  expect make_call(edit planner, :next_event(20)) is some(named) and named != stale
+}
