@@ -129,6 +129,8 @@ Proved of each call, for every capacity and any time, even one that's earlier th
   alarm is reported or wakes the watch, and every slot can be used again.
 - `add`, `move`, `cancel`, `clear`, `get`, `next_wake` and `next_event` always finish. They and
   `new` never panic, unless one slot is used 2^63 times. That panics rather than revive a handle.
+- A window may be as wide and as far ahead, and a period as long, as the clock allows. No call or
+  type has a narrower limit than this page gives, which is proved from a caller's side (proved.stet).
 
 Proved of a series of calls, of any length (proved.stet):
 

@@ -27,6 +27,48 @@ pub fn make_call(edit planner: Planner<Int>, call: Call) -> Handle? {
   none
 }
 
+// A function's own `claim never panics` takes its `require` lines and its types for granted. So
+// this stands where firmware does, and makes every call from plain numbers. Its limits are the
+// README's, written out again so that nothing in wakeup.stet can narrow them.
+pub fn no_call_has_a_hidden_limit(
+  edit planner: Planner<Int>,
+  call: CallName,
+  handle: Handle,
+  numbers: Numbers,
+) {
+  claim never panics except [wakeup.out_of_generations]
+
+  Numbers { capacity, chore, earliest, latest, period, now } = numbers
+  window = Window { earliest, latest }
+  match call {
+    :new => _ = Planner<Int>.new(capacity)
+    :add_once => _ = planner.add(Alarm { chore, window }, now) catch _ { return }
+    :add_repeating => _ = planner.add(Alarm { chore, window, period }, now) catch _ { return }
+    :cancel => _ = planner.cancel(handle)
+    :clear => planner.clear()
+    :move => planner.move(handle, window, now) catch _ {}
+    :get => _ = planner.get(handle)
+    :capacity => _ = planner.capacity()
+    :next_wake => _ = planner.next_wake()
+    :next_event => _ = planner.next_event(now)
+  }
+}
+
+pub type CallName =
+  | new
+  | add_once
+  | add_repeating
+  | cancel
+  | clear
+  | move
+  | get
+  | capacity
+  | next_wake
+  | next_event
+
+pub data Numbers { capacity: Int, chore: Int, earliest: Int, latest: Int, period: Int, now: Int }
+  where 1 <= capacity <= 65_536 and earliest >= 0 and latest >= 0 and period >= 0 and now >= 0
+
 // Clearing empties the table, and keeps its capacity. Any handle that `add` has given has then
 // expired, whatever calls came between.
 pub fn clearing_expires_every_handle(

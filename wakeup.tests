@@ -183,6 +183,34 @@ test "a repeating alarm ends with the clock" {
   expect wake(edit planner, last) == "missed:ss" and planner.size == 0
 }
 
+// On a 32,768 Hz clock, two days are more ticks than 32 bits can count.
+test "an alarm can be moved two days ahead" {
+  var planner = Planner<Char>.new(1)
+  handle = planner.add(once('a', 10, 20), 0)
+  planner.move(handle, Window { earliest: 5_662_310_400, latest: 5_662_343_168 }, 0)
+  expect planner.next_wake() == 5_662_343_168 and wake(edit planner, 5_662_343_168) == "a"
+}
+
+test "a window can be two days wide, and repeat each week" {
+  var planner = Planner<Char>.new(1)
+  _ = planner.add(repeating('a', 0, 5_662_310_400, 19_818_086_400), 0)
+  expect wake(edit planner, 0) == "a" and planner.next_wake() == 25_480_396_800
+}
+
+test "a window can be as wide and as far ahead, and a period as long, as the clock allows" {
+  last = Int.max_value()
+  alarm = each(once('a', 0, last), once('a', last, last), repeating('a', 0, last - 1, last))
+  var planner = Planner<Char>.new(2)
+  _ = planner.add(alarm, 0)
+  moved = planner.add(
+    Alarm { chore: 'b', window: Window { earliest: 0, latest: 0 }, period: alarm.period },
+    0,
+  )
+  planner.move(moved, alarm.window, 0)
+  expect planner.next_wake() == alarm.window.latest
+  expect wake_in_any_order(edit planner, alarm.window.latest) == "a b" and planner.size == 0
+}
+
 test "an open alarm waits for its window again if the clock goes back" {
   var planner = Planner<Char>.new(2)
   _ = planner.add(once('a', 10, 20), 0)
