@@ -28,6 +28,7 @@
 7. After I clear the table, no earlier alarm fires, is reported missed or wakes the watch, and every
    slot can be used again.
 8. A window may be as wide and as far ahead, and a period as long, as the clock allows.
+9. A refusal's text gives its real reason.
 
 ## Other rules
 - In a wake-up, alarms that are at or past their deadlines come before those that could wait. No

@@ -161,8 +161,8 @@ Checked by the compiler: those seven calls never allocate, as they're built in t
 that in your firmware, put `claim never allocates` on the function that calls them. No program can
 copy a planner (test/copy.sh).
 
-Only tested: the demo and its figures (test/year.sh). Other tests back up the proofs, in case a
-claim says the wrong thing:
+Only tested: the text of each refusal (wakeup.tests), and the demo and its figures (test/year.sh).
+Other tests back up the proofs, in case a claim says the wrong thing:
 
 - tests/model.tests compares every call with a plain list, on a clock that can go back.
 - tests/fewest.tests compares the wake-ups with a search of every plan, for all 65,780 choices of up

@@ -297,4 +297,37 @@ test "clearing twice revives no handle, even one that was already stale" {
   expect wake_in_any_order(edit planner, 40) == "c d"
 }
 
-expect "{Refusal.full}" == "the alarm table is full"
+// Makes just the one mistake that leads to this refusal.
+fn provoke(refusal: Refusal) {
+  var planner = Planner<Char>.new(1)
+  match refusal {
+    :full => for _ in 0..2 { _ = planner.add(once('a', 10, 20), 0) }
+    :stale_handle => {
+      handle = planner.add(once('a', 10, 20), 0)
+      expect planner.cancel(handle)
+      planner.move(handle, Window { earliest: 50, latest: 60 }, 0)
+    }
+    :backward_window => _ = planner.add(once('a', 9, 8), 0)
+    :window_passed => _ = planner.add(once('a', 5, 8), 9)
+    :windows_overlap => _ = planner.add(repeating('r', 10, 20, 10), 0)
+  }
+}
+
+// A new refusal won't compile here until it has a mistake and a text.
+test "each refusal's text gives its real reason" {
+  expected = each(Refusal.all)
+  text = match expected {
+    :full => "the alarm table is full"
+    :stale_handle => "the alarm is over or was cancelled"
+    :backward_window => "the window closes before it opens"
+    :window_passed => "the window has already closed"
+    :windows_overlap => "the window is as long as the period, or longer"
+  }
+
+  provoke(expected) catch refusal {
+    expect refusal == expected and "{refusal}" == text and refusal.reason == text
+    return
+  }
+
+  panic("the mistake wasn't refused")
+}
