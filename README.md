@@ -65,9 +65,9 @@ That does four chores in two wake-ups:
 - **Waking late** by even a tick makes an alarm `:missed`. If your hardware is slow to wake, set
   its timer before `next_wake()` by the longest that it can take, and then stay awake until that
   tick. A narrow window may not have opened yet, and going back to sleep could miss it.
-- **Chores take time** that the planner doesn't see. Read the clock once for each wake-up, and end
-  each window early enough for the chores that may run ahead of it. A long one can still make a
-  later alarm `:missed`.
+- **Leave your own slack,** since the planner takes waking and chores to be instant. Read the clock
+  once for each wake-up, and end each window early enough for the chores that may run ahead of it. A
+  long one can still make a later alarm `:missed`.
 - **To retry a chore,** give it a window that opens after `now`. One that's already open fires in
   the same wake-up, so a chore that keeps failing would keep the watch awake.
 - **Waking early,** as for a button, is fine. Call `next_event` then too, since whatever is open can
