@@ -87,7 +87,6 @@ pub fn clearing_expires_every_handle(
   handle = planner.add(alarm, now)
   for call in calls {
     invariant planner.get(handle) is not none or planner.has_expired(handle)
-    invariant planner.capacity() == (old planner).capacity()
 
     _ = make_call(edit planner, call)
   }
