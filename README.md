@@ -130,7 +130,8 @@ Proved of each call, for every capacity and any time, even one that's earlier th
 - `add`, `move`, `cancel`, `clear`, `get`, `next_wake` and `next_event` always finish. They and
   `new` never panic, unless one slot is used 2^63 times. That panics rather than revive a handle.
 - A window may be as wide and as far ahead, and a period as long, as the clock allows. No call or
-  type has a narrower limit than this page gives, which is proved from a caller's side (proved.stet).
+  type has a narrower limit than this page gives. That's proved from a caller's side, in
+  proved.stet.
 
 Proved of a series of calls, of any length (proved.stet):
 
@@ -157,9 +158,9 @@ Where the proofs stop:
 - "Inside its window" is about the `now` that you pass. Your own loop, timer and clock aren't
   covered, and nor is how long a call or a chore takes.
 
-Checked by the compiler: those seven calls never allocate, as they're built in this project. To check
-that in your firmware, put `claim never allocates` on the function that calls them. No program can
-copy a planner (test/copy.sh).
+Checked by the compiler: those seven calls never allocate, as they're built in this project. To
+check that in your firmware, put `claim never allocates` on the function that calls them. No program
+can copy a planner (test/copy.sh).
 
 Only tested: the text of each refusal (wakeup.tests), and the demo and its figures (test/year.sh).
 Other tests back up the proofs, in case a claim says the wrong thing:

@@ -27,9 +27,24 @@ pub fn make_call(edit planner: Planner<Int>, call: Call) -> Handle? {
   none
 }
 
+pub type CallName =
+  | new
+  | add_once
+  | add_repeating
+  | cancel
+  | clear
+  | move
+  | get
+  | capacity
+  | next_wake
+  | next_event
+
+// These limits are the README's, written out again so that nothing in wakeup.stet can narrow them.
+pub data Numbers { capacity: Int, chore: Int, earliest: Int, latest: Int, period: Int, now: Int }
+  where 1 <= capacity <= 65_536 and earliest >= 0 and latest >= 0 and period >= 0 and now >= 0
+
 // A function's own `claim never panics` takes its `require` lines and its types for granted. So
-// this stands where firmware does, and makes every call from plain numbers. Its limits are the
-// README's, written out again so that nothing in wakeup.stet can narrow them.
+// this stands where firmware does, and makes every call from plain numbers.
 pub fn no_call_has_a_hidden_limit(
   edit planner: Planner<Int>,
   call: CallName,
@@ -53,21 +68,6 @@ pub fn no_call_has_a_hidden_limit(
     :next_event => _ = planner.next_event(now)
   }
 }
-
-pub type CallName =
-  | new
-  | add_once
-  | add_repeating
-  | cancel
-  | clear
-  | move
-  | get
-  | capacity
-  | next_wake
-  | next_event
-
-pub data Numbers { capacity: Int, chore: Int, earliest: Int, latest: Int, period: Int, now: Int }
-  where 1 <= capacity <= 65_536 and earliest >= 0 and latest >= 0 and period >= 0 and now >= 0
 
 // Clearing empties the table, and keeps its capacity. Any handle that `add` has given has then
 // expired, whatever calls came between.
