@@ -5,10 +5,12 @@ None.
 
 ## Rules that must always hold
 1. An alarm never fires outside its window.
-2. If I wake when I'm told to, every alarm fires exactly once, unless I cancelled it or cleared the
-   table. If I sleep through a window, it's reported once, as missed, with a count, and never as
-   fired.
-3. For alarms known in advance, no other plan wakes the watch fewer times.
+2. If I do as I'm told, and never wake more than the lag after my timer, every alarm fires exactly
+   once, unless I cancelled it or cleared the table. That includes windows narrower than the lag,
+   and waking early. If I sleep through a window, it's reported once, as missed, with a count, and
+   never as fired.
+3. For alarms known in advance, no other plan wakes instant hardware fewer times. Slow hardware
+   wakes no more often than that, apart from sleeps that the longest sleep cuts short.
 4. A full table refuses a new alarm and loses none of the old ones. One with room never says that
    it's full.
 5. The handle of an alarm that's gone can never cancel or move another alarm in its planner, even
@@ -16,16 +18,25 @@ None.
 6. Nothing is allocated after setup, even when I start over.
 7. After I clear the table, no earlier alarm fires, is reported missed or wakes the watch, and every
    slot can be used again.
-8. A window may be as wide and as far ahead, and a period as long, as the clock allows.
+8. A window may be as wide and as far ahead, a period as long, and each of the hardware's limits as
+   large, as the clock allows. No alarm is refused because of those limits.
 9. A refusal's text gives its real reason.
+10. Every timer that I'm given is within my limits. A wait that I'm told to stay awake for ends
+    after now, and is less than the lag plus the shortest sleep.
+11. Whenever the most urgent alarm has opened, the next event is about it. That's the one with the
+    soonest deadline, and of several, the one that opens first.
+12. Asking what to do next changes nothing, never fails, and doesn't look through the whole table.
+13. Changing the limits leaves every alarm and handle alone, and clearing the table keeps the
+    limits.
 
 ## Other rules
-- In a wake-up, alarms that are at or past their deadlines come before those that could wait. No
-  other order is promised.
+- No order is promised between alarms with the same window, or among the open ones while the most
+  urgent has yet to open.
 - An alarm that's added or moved in the middle of a wake-up, to a window that's open, fires in that
   same wake-up, even if it's a retry.
 - Moving a repeating alarm replaces its next window, and the later ones follow from the new one.
 - If several refusals apply, the first of these is given: a stale handle, a backward window, a
-  window that has closed, windows that overlap, a full table.
+  window that has closed, windows that overlap, a full table. For limits, a shortest sleep of 0 comes
+  before a longest that's less than the shortest.
 - The planner doesn't remember the time. If the caller's clock goes back, alarms wait for their
   windows, and those that have fired don't fire again.
