@@ -7,25 +7,23 @@
 // The upper limit lets a slot's number fit in a u16.
 pub type Capacity = Int where 1 <= it <= 1 << 16
 
-// The key of a slot that isn't in use. It loses to every other key.
-pub const no_key: u64 = 0xffff_ffff_ffff_ffff
-
 // Node 1 is the root, node i has the children 2i and 2i + 1, and slot s is the leaf keys.size + s.
 // Node 0 isn't used.
-pub type Tournament { pub readonly keys: List<u64>, winners: List<u16> }
+pub type Tournament<Rank: Ordered + Plain> { pub readonly keys: List<Rank>, winners: List<u16> }
   where 1 <= keys.size <= 1 << 16 and winners.size == 2 * keys.size
   claim every slot in @winners { slot < @keys.size }
   // Each leaf names its own slot, and no match is waiting to be replayed.
   claim every slot in 0..@keys.size { @winners[@keys.size + slot] == slot }
   claim every node in 1..@keys.size { is_settled(@keys, @winners, node) }
 
-pub fn Tournament.new(capacity: Capacity) -> Tournament {
-  claim result.capacity() == capacity and every key in result.keys { key == no_key }
+// Every slot starts with the same key.
+pub fn Tournament.new(capacity: Capacity, first_key: Rank) -> Tournament<Rank> {
+  claim result.capacity() == capacity and every key in result.keys { key == first_key }
 
   var winners = List.filled(2 * capacity, u16(0))
   for slot in 0..capacity { winners[capacity + slot] = u16(slot) }
   for node in reverse 1..capacity { winners[node] = winners[2 * node] }
-  Tournament { keys: List.filled(capacity, no_key), winners }
+  Tournament { keys: List.filled(capacity, first_key), winners }
 }
 
 pub fn Tournament.capacity(self) -> Size { @keys.size }
@@ -41,7 +39,7 @@ pub fn Tournament.winner(self) -> u16 {
   @winners[1]
 }
 
-pub fn Tournament.set(edit self, slot: u16, key: u64) {
+pub fn Tournament.set(edit self, slot: u16, key: Rank) {
   require slot < @keys.size
   claim @keys == (old @keys).with_item_at(slot, key)
 
@@ -67,15 +65,18 @@ pub fn Tournament.set(edit self, slot: u16, key: u64) {
     prove (node ^ 1) == if node % 2 == 0 { node + 1 } else { node - 1 }
     rival = @winners[node ^ 1]
     rival_key = @keys[rival]
-    best = if rival_key < best_key { rival } else { best }
-    best_key = min(rival_key, best_key)
+    if rival_key < best_key {
+      best = rival
+      best_key = rival_key
+    }
+
     node >>= 1
     @winners[node] = best
   }
 }
 
 // The match at this node was won by a child with the lower key.
-spec fn is_settled(keys: [u64], winners: [u16], node: Int) -> Bool {
+spec fn is_settled<Rank: Ordered + Exact>(keys: [Rank], winners: [u16], node: Int) -> Bool {
   require 1 <= node and 2 * node + 1 < winners.size
 
   (left, right) = (winners[2 * node], winners[2 * node + 1])
@@ -95,7 +96,7 @@ proof fn under_the_parent_too(node: Int, top: Int) {
   claim is_under(node / 2, top / 2)
 }
 
-proof fn winner_came_from_below(tree: Tournament, node: Int) {
+proof fn winner_came_from_below<Rank: Ordered + Plain>(tree: Tournament<Rank>, node: Int) {
   require 1 <= node < tree.winners.size
   decreases tree.winners.size - node
   claim is_under(tree.keys.size + tree.winners[node], node)
@@ -107,7 +108,7 @@ proof fn winner_came_from_below(tree: Tournament, node: Int) {
   }
 }
 
-proof fn root_is_lowest(tree: Tournament, node: Int) {
+proof fn root_is_lowest<Rank: Ordered + Plain>(tree: Tournament<Rank>, node: Int) {
   require 1 <= node < tree.winners.size
   claim tree.keys[tree.winners[1]] <= tree.keys[tree.winners[node]]
 

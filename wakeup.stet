@@ -7,7 +7,7 @@ pub module
 
 must only panic explicitly
 
-import ./tournament { Tournament, no_key }
+import ./tournament { Tournament }
 
 // A reading of the caller's clock, in any unit. The clock mustn't wrap around.
 pub type Tick = Int where it >= 0
@@ -56,6 +56,14 @@ Refusal is Shown {
 // wrap around, which would revive old handles.
 type Slot<Chore: Plain> { generation: Int, alarm: Alarm<Chore>? }
 
+// A window's deadline and then its opening, so the most urgent alarm has the lowest. Packing the
+// two into an i128 made the demo a third slower.
+type Urgency = (u64, u64)
+
+// The keys of an empty slot, which lose to those of any alarm.
+const no_opening: u64 = 0xffff_ffff_ffff_ffff
+const no_urgency: Urgency = (no_opening, no_opening)
+
 // This is unique because a copy would allocate, fire the same alarms again and give out the same
 // handles.
 pub unique type Planner<Chore: Plain> {
@@ -63,8 +71,8 @@ pub unique type Planner<Chore: Plain> {
   // vacant[size..] is a stack of the empty slots, whose top comes first.
   vacant: List<u16>,
   // These order the slots by the two ends of their alarms' windows.
-  openings: Tournament,
-  deadlines: Tournament,
+  openings: Tournament<u64>,
+  deadlines: Tournament<Urgency>,
   // How many alarms are waiting.
   pub readonly size: Size,
 }
@@ -82,8 +90,8 @@ pub unique type Planner<Chore: Plain> {
   claim every index, slot in @slots {
     match slot.alarm {
       some(alarm) => @openings.keys[index] == alarm.window.earliest
-        and @deadlines.keys[index] == alarm.window.latest
-      none => @openings.keys[index] == no_key and @deadlines.keys[index] == no_key
+        and @deadlines.keys[index] == alarm.window.urgency()
+      none => @openings.keys[index] == no_opening and @deadlines.keys[index] == no_urgency
     }
   }
 
@@ -97,8 +105,8 @@ pub fn Planner.new(capacity: Capacity) -> Planner<Chore> {
   Planner {
     slots: List.filled(capacity, Slot<Chore> { generation: 0, alarm: none }),
     vacant: List.filled_by(capacity, index => u16(index)),
-    openings: Tournament.new(capacity),
-    deadlines: Tournament.new(capacity),
+    openings: Tournament<u64>.new(capacity, no_opening),
+    deadlines: Tournament<Urgency>.new(capacity, no_urgency),
     size: 0,
   }
 }
@@ -256,11 +264,18 @@ pub fn Planner.next_event(edit self, now: Tick) -> Event<Chore>? {
     (old self).has_nothing_overdue(now + 1)
   }
 
+  // If the most urgent alarm has opened, the event is about it, or about one with the same window.
+  claim if result is some(:fired(_, alarm) | :missed(_, alarm, _)) {
+    every urgent: Window {
+      if (old self).is_most_urgent(urgent) and urgent.earliest <= now { alarm.window == urgent }
+    }
+  }
+
   // A wake-up comes to an end, since each event leaves fewer to come.
   claim if result is not none { @most_events_left(now) < (old self).most_events_left(now) }
 
-  // Chores take time, so an alarm that's at its deadline goes ahead of those that could wait.
-  urgent = @deadlines.winner()
+  // Chores take time, so the most urgent alarm goes ahead of those that could wait.
+  urgent = @most_urgent_slot()
   is_urgent_open = @slots[urgent].alarm is some(soonest) and soonest.window.earliest <= now
   index = if is_urgent_open { urgent } else { @openings.winner() }
 
@@ -276,6 +291,8 @@ pub fn Planner.next_event(edit self, now: Tick) -> Event<Chore>? {
   @advance(index, alarm, count)
   :missed(handle, alarm, count)
 }
+
+fn Window.urgency(self) -> Urgency { (u64(@latest), u64(@earliest)) }
 
 // Says why an alarm couldn't be honored, even if there were room for it.
 fn Alarm.refusal(self, now: Tick) -> Refusal? {
@@ -306,6 +323,18 @@ fn Alarm.repeated(self, count: Int) -> Alarm<Chore>? {
   shift = try period.checked_mul(count)
   latest = try @window.latest.checked_add(shift)
   Alarm { ..self, window: Window { earliest: @window.earliest + shift, latest } }
+}
+
+// The slot is empty only if the table is.
+fn Planner.most_urgent_slot(self) -> u16 {
+  claim result < @slots.size and (@slots[result].alarm is none) == (@size == 0)
+  claim every window: Window {
+    @is_most_urgent(window) == (@slots[result].alarm is some(alarm) and alarm.window == window)
+  }
+
+  index = @deadlines.winner()
+  prove identical(@get(@handle_at(index)), @slots[index].alarm)
+  index
 }
 
 fn Planner.handle_at(self, index: u16) -> Handle {
@@ -350,16 +379,21 @@ fn out_of_generations(generation: Int) -> never {
 
 // Brings both orderings up to date with a slot that has changed. It can't take the whole planner,
 // whose claims don't hold until it's done.
-fn rank(edit openings: Tournament, edit deadlines: Tournament, index: u16, window: Window?) {
+fn rank(
+  edit openings: Tournament<u64>,
+  edit deadlines: Tournament<Urgency>,
+  index: u16,
+  window: Window?,
+) {
   require index < openings.capacity() and index < deadlines.capacity()
 
-  (opening, deadline) = match window {
-    some(Window { earliest, latest }) => (u64(earliest), u64(latest))
-    none => (no_key, no_key)
+  (opening, urgency) = match window {
+    some(waiting) => (u64(waiting.earliest), waiting.urgency())
+    none => (no_opening, no_urgency)
   }
 
   openings.set(index, opening)
-  deadlines.set(index, deadline)
+  deadlines.set(index, urgency)
 }
 
 // The claims above are written in these terms, which are never compiled.
@@ -407,6 +441,17 @@ pub spec fn Planner.has_nothing_open(self, now: Int) -> Bool {
   every handle: Handle {
     if @get(handle) is some(alarm) { now < alarm.window.earliest }
   }
+}
+
+// A waiting alarm has this window. No other closes sooner, or closes with it and opens sooner.
+pub spec fn Planner.is_most_urgent(self, window: Window) -> Bool {
+  (any handle: Handle { @get(handle) is some(alarm) and alarm.window == window })
+    and every handle: Handle {
+      if @get(handle) is some(other) {
+        window.latest < other.window.latest
+          or (window.latest == other.window.latest and window.earliest <= other.window.earliest)
+      }
+    }
 }
 
 // A limit on the events that a wake-up at `now` has yet to give.

@@ -6,6 +6,8 @@ fn repeating(chore: Char, earliest: Tick, latest: Tick, period: Tick) -> Alarm<C
   Alarm { chore, window: Window { earliest, latest }, period }
 }
 
+const every_order = [[0, 1, 2], [0, 2, 1], [1, 0, 2], [1, 2, 0], [2, 0, 1], [2, 1, 0]]
+
 // Runs a wake-up, and lists its events in order, as in "a b missed:c missed:ddd".
 fn wake(edit planner: Planner<Char>, now: Tick) -> Text {
   var events = List<Text>()
@@ -53,6 +55,22 @@ test "an alarm that's at its deadline goes first" {
   _ = planner.add(once('b', 25, 25), 0)
   _ = planner.add(once('c', 20, 20), 0)
   expect wake(edit planner, 20) == "c a"
+}
+
+test "of alarms with the same deadline, the one that opens first is the most urgent" {
+  alarms = [once('a', 99, 100), once('b', 90, 100), once('c', 10, 500)]
+  (now, events) = each((97, "b c"), (99, "b a c"), (101, "missed:b missed:a c"))
+  var planner = Planner<Char>.new(3)
+  for at in each(every_order) { _ = planner.add(alarms[at], 0) }
+  expect wake(edit planner, now) == events
+}
+
+test "urgency tells windows apart at both ends of the clock" {
+  last = Int.max_value()
+  alarms = [once('a', last - 1, last - 1), once('b', 0, last), once('c', 1, last)]
+  var planner = Planner<Char>.new(4)
+  for at in each(every_order) { _ = planner.add(alarms[at], 0) }
+  expect wake(edit planner, last - 1) == "a b c"
 }
 
 test "a full table refuses a newcomer until an alarm has fired" {

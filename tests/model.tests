@@ -76,6 +76,8 @@ fn Pair.move(edit self, id: Int, earliest: Int, latest: Int) {
   @entries[at] = moved
 }
 
+fn Pair.most_urgent(self) -> Entry? { @entries.min_by(entry => (entry.latest, entry.earliest)) }
+
 // Returns how many windows the event says were missed, or none if there was no event.
 fn Pair.take_event(edit self) -> Int? {
   event = @planner.next_event(@now) else {
@@ -89,6 +91,10 @@ fn Pair.take_event(edit self) -> Int? {
   }
 
   at = @entries.find_where(entry => entry.id == alarm.chore) else panic("that alarm was over")
+  if @most_urgent() is some(urgent) and urgent.earliest <= @now {
+    expect alarm.window == urgent.alarm().window
+  }
+
   var entry = @entries.remove(at)
   expect handle == @handles[entry.id] and alarm == entry.alarm() and entry.earliest <= @now
   expect (event is :fired(_, _)) == (@now <= entry.latest)
