@@ -1,6 +1,6 @@
 // Laws about several calls. This file is only here for its proofs, and users can't import it.
 
-import ./wakeup { Alarm, Capacity, Event, Handle, Planner, Tick, Window }
+import ./wakeup { Alarm, Capacity, Event, Handle, Limits, Planner, Tick, Window }
 
 pub type Call =
   | add(Alarm<Int>, Tick)
@@ -8,6 +8,7 @@ pub type Call =
   | move(Handle, Window, Tick)
   | next_event(Tick)
   | clear
+  | set_limits(Limits)
 
 // Makes any call that can change a planner after setup. Returns the handle that its event named, if
 // it had one.
@@ -22,6 +23,7 @@ pub fn make_call(edit planner: Planner<Int>, call: Call) -> Handle? {
       :fired(handle, _) | :missed(handle, _, _) => return handle
     }
     :clear => planner.clear()
+    :set_limits(limits) => planner.set_limits(limits) catch _ {}
   }
 
   none
@@ -38,10 +40,28 @@ pub type CallName =
   | capacity
   | next_wake
   | next_event
+  | set_limits
 
 // These limits are the README's, written out again so that nothing in wakeup.stet can narrow them.
-pub data Numbers { capacity: Int, chore: Int, earliest: Int, latest: Int, period: Int, now: Int }
-  where 1 <= capacity <= 65_536 and earliest >= 0 and latest >= 0 and period >= 0 and now >= 0
+pub data Numbers {
+  capacity: Int,
+  chore: Int,
+  earliest: Int,
+  latest: Int,
+  period: Int,
+  now: Int,
+  lag: Int,
+  shortest_sleep: Int,
+  longest_sleep: Int,
+}
+  where 1 <= capacity <= 65_536
+    and earliest >= 0
+    and latest >= 0
+    and period >= 0
+    and now >= 0
+    and lag >= 0
+    and shortest_sleep >= 0
+    and longest_sleep >= 0
 
 // A function's own `claim never panics` takes its `require` lines and its types for granted. So
 // this stands where firmware does, and makes every call from plain numbers.
@@ -53,7 +73,8 @@ pub fn no_call_has_a_hidden_limit(
 ) {
   claim never panics except [wakeup.out_of_generations]
 
-  Numbers { capacity, chore, earliest, latest, period, now } = numbers
+  Numbers { capacity, chore, earliest, latest, period, now, lag, shortest_sleep, longest_sleep } =
+    numbers
   window = Window { earliest, latest }
   match call {
     :new => _ = Planner<Int>.new(capacity)
@@ -66,6 +87,7 @@ pub fn no_call_has_a_hidden_limit(
     :capacity => _ = planner.capacity()
     :next_wake => _ = planner.next_wake()
     :next_event => _ = planner.next_event(now)
+    :set_limits => planner.set_limits(Limits { lag, shortest_sleep, longest_sleep }) catch _ {}
   }
 }
 
@@ -152,6 +174,7 @@ pub type Step =
   | cancel(Handle)
   | move(Handle, Window)
   | clear
+  | set_limits(Limits)
   | next_event
   // The clock goes to this time, unless `next_wake` comes first.
   | sleep_until(Tick)
@@ -169,6 +192,7 @@ pub fn PunctualWatch.apply(edit self, step: Step) -> Event<Int>? {
     :cancel(handle) => _ = @planner.cancel(handle)
     :move(handle, window) => @planner.move(handle, window, @now) catch _ {}
     :clear => @planner.clear()
+    :set_limits(limits) => @planner.set_limits(limits) catch _ {}
     :next_event => return @planner.next_event(@now)
     :sleep_until(time) => @now = min(time, @planner.next_wake() else time)
   }
@@ -274,7 +298,7 @@ spec fn Step.changes(self, handle: Handle) -> Bool {
   match self {
     :cancel(named) | :move(named, _) => named == handle
     :clear => true
-    :add(_) | :next_event | :sleep_until(_) => false
+    :add(_) | :set_limits(_) | :next_event | :sleep_until(_) => false
   }
 }
 

@@ -40,12 +40,23 @@ pub type Event<Chore: Plain> =
   // that's given. That's 1 unless the alarm repeats.
   | missed(Handle, Alarm<Chore>, Int)
 
+// What the hardware can do, in ticks.
+pub data Limits {
+  // The most that the watch may wake after its timer.
+  lag: Tick,
+  // How near, and how far ahead, the timer can be set.
+  shortest_sleep: Tick,
+  longest_sleep: Tick,
+}
+
 pub table Refusal | reason: Str {
   full            | "the alarm table is full"
   stale_handle    | "the alarm is over or was cancelled"
   backward_window | "the window closes before it opens"
   window_passed   | "the window has already closed"
   windows_overlap | "the window is as long as the period, or longer"
+  zero_sleep      | "the shortest sleep is less than a tick"
+  backward_sleeps | "the longest sleep is less than the shortest"
 }
 
 Refusal is Shown {
@@ -75,7 +86,9 @@ pub unique type Planner<Chore: Plain> {
   deadlines: Tournament<Urgency>,
   // How many alarms are waiting.
   pub readonly size: Size,
+  pub readonly limits: Limits,
 }
+  claim 1 <= @limits.shortest_sleep <= @limits.longest_sleep
   claim @size == @slots.count(slot => slot.alarm is not none)
   claim @size <= @slots.size == @vacant.size
   claim @openings.capacity() == @slots.size and @deadlines.capacity() == @slots.size
@@ -95,10 +108,12 @@ pub unique type Planner<Chore: Plain> {
     }
   }
 
-// Makes an empty table. No other call allocates, so use `clear` to start over.
+// Makes an empty table, for hardware that wakes instantly. No other call allocates, so use `clear`
+// to start over.
 pub fn Planner.new(capacity: Capacity) -> Planner<Chore> {
   claim never panics
   claim result.size == 0 and result.capacity() == capacity
+  claim result.limits == Limits { lag: 0, shortest_sleep: 1, longest_sleep: Int.max_value() }
   claim every slot in result.slots { slot.generation == 0 }
   claim every handle: Handle { result.get(handle) is none }
 
@@ -108,10 +123,26 @@ pub fn Planner.new(capacity: Capacity) -> Planner<Chore> {
     openings: Tournament<u64>.new(capacity, no_opening),
     deadlines: Tournament<Urgency>.new(capacity, no_urgency),
     size: 0,
+    limits: Limits { lag: 0, shortest_sleep: 1, longest_sleep: Int.max_value() },
   }
 }
 
 pub fn Planner.capacity(self) -> Size { @slots.size }
+
+// Changes the hardware's limits, at any time, and nothing else. A refusal changes nothing.
+pub fn Planner.set_limits(edit self, limits: Limits) fails Refusal {
+  claim never allocates
+  claim never panics
+  claim terminates
+  claim succeeds == (1 <= limits.shortest_sleep <= limits.longest_sleep)
+  claim (fails :zero_sleep) == (limits.shortest_sleep == 0)
+  claim (fails :backward_sleeps) == (limits.longest_sleep < limits.shortest_sleep)
+  claim identical(self, if succeeds { Planner { ..old self, limits } } else { old self })
+
+  if limits.shortest_sleep == 0 { fail :zero_sleep }
+  if limits.longest_sleep < limits.shortest_sleep { fail :backward_sleeps }
+  @limits = limits
+}
 
 // Returns the alarm that's waiting under this handle, or none if the handle is stale.
 pub fn Planner.get(self, handle: Handle) -> Alarm<Chore>? {
@@ -176,7 +207,7 @@ pub fn Planner.clear(edit self) {
   claim never allocates
   claim never panics except [out_of_generations]
   claim terminates
-  claim @size == 0 and @capacity() == (old self).capacity()
+  claim @size == 0 and @capacity() == (old self).capacity() and @limits == old @limits
   claim every handle: Handle { @get(handle) is none }
 
   // Each alarm leaves its slot just as if it were cancelled, and an empty slot stays as it was.
@@ -410,7 +441,7 @@ spec fn Alarm.is_first_fault(self, refusal: Refusal, now: Int) -> Bool {
     :backward_window => @window.latest < @window.earliest
     :window_passed => @window.earliest <= @window.latest < now
     :windows_overlap => max(@window.earliest, now) <= @window.latest and not @is_well_formed()
-    :full | :stale_handle => false
+    :full | :stale_handle | :zero_sleep | :backward_sleeps => false
   }
 }
 
@@ -467,10 +498,11 @@ spec fn Slot.most_events_left(self, now: Int) -> Int {
   Int(alarm.window.earliest <= now) + Int(alarm.window.latest < now)
 }
 
-// Every other alarm is as it was. A generation goes up by one if this alarm has left its slot, and
-// otherwise stays, so no handle that had expired has come back.
+// The limits and every other alarm are as they were. A generation goes up by one if this alarm has
+// left its slot, and otherwise stays, so no handle that had expired has come back.
 spec fn Planner.differs_only_at(self, handle: Handle, before: Planner<Chore>) -> Bool {
   @slots.size == before.slots.size
+    and @limits == before.limits
     and (every other: Handle { other == handle or identical(@get(other), before.get(other)) })
     and every i, slot in before.slots {
       @slots[i].generation == slot.generation + Int(i == handle.index and @has_expired(handle))

@@ -6,6 +6,10 @@ fn repeating(chore: Char, earliest: Tick, latest: Tick, period: Tick) -> Alarm<C
   Alarm { chore, window: Window { earliest, latest }, period }
 }
 
+fn limits(lag: Tick, shortest_sleep: Tick, longest_sleep: Tick) -> Limits {
+  Limits { lag, shortest_sleep, longest_sleep }
+}
+
 const every_order = [[0, 1, 2], [0, 2, 1], [1, 0, 2], [1, 2, 0], [2, 0, 1], [2, 1, 0]]
 
 // Runs a wake-up, and lists its events in order, as in "a b missed:c missed:ddd".
@@ -315,6 +319,30 @@ test "clearing twice revives no handle, even one that was already stale" {
   expect wake_in_any_order(edit planner, 40) == "c d"
 }
 
+test "a new planner's limits are those of instant hardware" {
+  expect Planner<Char>.new(1).limits == limits(0, 1, Int.max_value())
+}
+
+test "limits can be as small or as large as the clock allows, and leave the alarms alone" {
+  last = Int.max_value()
+  chosen = each(limits(0, 1, 1), limits(last, 1, 1), limits(last, last, last))
+  var planner = Planner<Char>.new(2)
+  handle = planner.add(once('a', 10, 20), 0)
+  planner.set_limits(chosen)
+  _ = planner.add(repeating('r', 30, 30, 1), 0)
+  expect planner.limits == chosen and planner.get(handle) == once('a', 10, 20)
+  expect planner.next_wake() == 20 and wake(edit planner, 20) == "a"
+}
+
+test "limits outlast a refusal and a clearing" {
+  var planner = Planner<Char>.new(1)
+  planner.set_limits(limits(50, 2, 1000))
+  expect planner.set_limits(limits(7, 0, each(0, 9))) fails :zero_sleep
+  expect planner.set_limits(limits(7, 5, each(0, 4))) fails :backward_sleeps
+  planner.clear()
+  expect planner.limits == limits(50, 2, 1000)
+}
+
 // Makes just the one mistake that leads to this refusal.
 fn provoke(refusal: Refusal) {
   var planner = Planner<Char>.new(1)
@@ -328,6 +356,8 @@ fn provoke(refusal: Refusal) {
     :backward_window => _ = planner.add(once('a', 9, 8), 0)
     :window_passed => _ = planner.add(once('a', 5, 8), 9)
     :windows_overlap => _ = planner.add(repeating('r', 10, 20, 10), 0)
+    :zero_sleep => planner.set_limits(limits(7, 0, 9))
+    :backward_sleeps => planner.set_limits(limits(7, 5, 4))
   }
 }
 
@@ -340,6 +370,8 @@ test "each refusal's text gives its real reason" {
     :backward_window => "the window closes before it opens"
     :window_passed => "the window has already closed"
     :windows_overlap => "the window is as long as the period, or longer"
+    :zero_sleep => "the shortest sleep is less than a tick"
+    :backward_sleeps => "the longest sleep is less than the shortest"
   }
 
   provoke(expected) catch refusal {

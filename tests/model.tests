@@ -2,7 +2,7 @@
 // reused. The list shares no logic with the package.
 
 import random
-import wakeup { Alarm, Handle, Planner, Refusal, Window }
+import wakeup { Alarm, Handle, Limits, Planner, Refusal, Window }
 
 data Entry { id: Int, earliest: Int, latest: Int, period: Int? }
 
@@ -13,6 +13,7 @@ type Pair {
   entries: List<Entry> = [],
   handles: List<Handle> = [],
   now: Int = 100,
+  limits: Limits = Limits { lag: 0, shortest_sleep: 1, longest_sleep: Int.max_value() },
 }
 
 // Small numbers make windows touch and tie. A negative one makes a window late or backward.
@@ -25,6 +26,7 @@ type Step =
   | cancel(u16)
   | move(u16, Span, Span)
   | clear
+  | set_limits(Period, Period, Period)
   | take_one_event
   | wake_when_told
   | wait(Period)
@@ -74,6 +76,17 @@ fn Pair.move(edit self, id: Int, earliest: Int, latest: Int) {
 
   expect moved.refusal(@now) is none
   @entries[at] = moved
+}
+
+fn Pair.set_limits(edit self, limits: Limits) {
+  if limits.shortest_sleep < 1 {
+    expect @planner.set_limits(limits) fails :zero_sleep
+  } else if limits.shortest_sleep > limits.longest_sleep {
+    expect @planner.set_limits(limits) fails :backward_sleeps
+  } else {
+    @planner.set_limits(limits)
+    @limits = limits
+  }
 }
 
 fn Pair.most_urgent(self) -> Entry? { @entries.min_by(entry => (entry.latest, entry.earliest)) }
@@ -139,6 +152,9 @@ fn Pair.apply(edit self, step: Step) {
       @planner.clear()
       @entries.clear()
     }
+    :set_limits(lag, shortest_sleep, longest_sleep) => {
+      @set_limits(Limits { lag, shortest_sleep, longest_sleep })
+    }
     :take_one_event => _ = @take_event()
     :wake_when_told => if @planner.next_wake() is some(deadline) {
       has_overslept = deadline < @now
@@ -150,7 +166,7 @@ fn Pair.apply(edit self, step: Step) {
     :set_clock_back(ticks) => @now = max(@now - ticks, 4)
   }
 
-  expect @planner.size == @entries.size
+  expect @planner.size == @entries.size and @planner.limits == @limits
   expect @planner.next_wake() == @entries.map(entry => entry.latest).min()
 }
 
@@ -195,6 +211,7 @@ test "it still agrees over a long run that fills a few hundred slots" {
       22..=39 => :move(pick, rng.below(13), rng.below(13))
       40..=59 => :add(rng.below(13), rng.below(6), rng.below(17))
       60 => :set_clock_back(rng.below(17))
+      61 => :set_limits(rng.below(5), rng.below(5), rng.below(17))
       else => :add(rng.below(13), rng.below(13), none)
     })
 
