@@ -41,6 +41,7 @@ pub type CallName =
   | next_wake
   | next_event
   | set_limits
+  | next_action
 
 // These limits are the README's, written out again so that nothing in wakeup.stet can narrow them.
 pub data Numbers {
@@ -88,6 +89,7 @@ pub fn no_call_has_a_hidden_limit(
     :next_wake => _ = planner.next_wake()
     :next_event => _ = planner.next_event(now)
     :set_limits => planner.set_limits(Limits { lag, shortest_sleep, longest_sleep }) catch _ {}
+    :next_action => _ = planner.next_action(now)
   }
 }
 

@@ -1,12 +1,13 @@
 // Groups alarms whose tolerance windows overlap into the fewest wake-ups.
 //
-// Add each alarm with the earliest and the latest time that would do. Sleep until `next_wake`, and
-// then call `next_event` until it returns none. The package never reads a clock or sleeps itself.
+// Add each alarm with the earliest and the latest time that would do. Do what `next_action` says,
+// read the clock, and ask again. The package never reads a clock or sleeps itself.
 
 pub module
 
 must only panic explicitly
 
+import cost
 import ./tournament { Tournament }
 
 // A reading of the caller's clock, in any unit. The clock mustn't wrap around.
@@ -48,6 +49,15 @@ pub data Limits {
   shortest_sleep: Tick,
   longest_sleep: Tick,
 }
+
+// What firmware should do next. Each time is a reading of the clock, and not a length.
+pub type Action =
+  // The table is empty, so sleep with no timer.
+  | sleep
+  | sleep_with_timer(Tick)
+  | stay_awake_until(Tick)
+  // Call `next_event` once, with the same time.
+  | take_event
 
 pub table Refusal | reason: Str {
   full            | "the alarm table is full"
@@ -252,8 +262,43 @@ pub fn Planner.move(edit self, handle: Handle, window: Window, now: Tick) fails 
   @schedule(handle.index, moved)
 }
 
-// Returns the soonest deadline, which is when to wake up, or none if the table is empty. Ask again
-// after any change.
+// Says what to do, given the hardware's limits. Do that, read the clock, and ask again.
+pub fn Planner.next_action(self, now: Tick) -> Action {
+  claim never allocates
+  claim never panics
+  claim cost.steps() <= 1
+  claim (result is :sleep) == (@size == 0)
+  claim @size == 0
+    or any urgent: Window { @is_most_urgent(urgent) and @calls_for(result, urgent, now) }
+
+  // The hardware can do what it's told, and is awake by the next deadline even if it's slow.
+  claim match result {
+    :sleep => every handle: Handle { @get(handle) is none }
+    :sleep_with_timer(timer) => @limits.shortest_sleep <= timer - now <= @limits.longest_sleep
+      and @has_nothing_overdue(timer + @limits.lag)
+    :stay_awake_until(time) =>
+      0 < time - now < @limits.lag + @limits.shortest_sleep and @has_nothing_overdue(time)
+    :take_event => not @has_nothing_open(now)
+  }
+
+  Limits { lag, shortest_sleep, longest_sleep } = @limits
+  urgent = @slots[@most_urgent_slot()].alarm else return :sleep
+  if urgent.window.earliest <= now { return :take_event }
+
+  // Times are compared by their distance from now, since a time plus a limit may overflow.
+  safe_sleep = urgent.window.latest - now - lag
+  if safe_sleep < shortest_sleep { return :stay_awake_until(urgent.window.earliest) }
+
+  opening = @first_opening()
+  if opening <= now { return :take_event }
+
+  // This window may have opened by the deadline that the watch woke for, so it shares the wake-up.
+  if opening - now <= lag { return :stay_awake_until(opening) }
+  :sleep_with_timer(now + min(safe_sleep, longest_sleep))
+}
+
+// Returns the soonest deadline, whatever the limits are, or none if the table is empty. That's when
+// instant hardware should wake. Ask again after any change.
 pub fn Planner.next_wake(self) -> Tick? {
   claim never allocates
   claim never panics
@@ -271,8 +316,8 @@ pub fn Planner.next_wake(self) -> Tick? {
   alarm.window.latest
 }
 
-// Takes one alarm whose window has opened, or returns none if it's time to go back to sleep. Pass
-// the same `now` throughout a wake-up. The table may be changed in any way between calls.
+// Takes one alarm whose window has opened, or returns none if there isn't one. The table may be
+// changed in any way between calls.
 pub fn Planner.next_event(edit self, now: Tick) -> Event<Chore>? {
   claim never allocates
   claim never panics except [out_of_generations]
@@ -366,6 +411,15 @@ fn Planner.most_urgent_slot(self) -> u16 {
   index = @deadlines.winner()
   prove identical(@get(@handle_at(index)), @slots[index].alarm)
   index
+}
+
+fn Planner.first_opening(self) -> Tick {
+  proved require @size > 0
+  claim @has_nothing_open(result - 1) and not @has_nothing_open(result)
+
+  index = @openings.winner()
+  prove identical(@get(@handle_at(index)), @slots[index].alarm)
+  Int(@openings.keys[index])
 }
 
 fn Planner.handle_at(self, index: u16) -> Handle {
@@ -483,6 +537,22 @@ pub spec fn Planner.is_most_urgent(self, window: Window) -> Bool {
           or (window.latest == other.window.latest and window.earliest <= other.window.earliest)
       }
     }
+}
+
+// The first of these rules that applies gives the action, when the table isn't empty.
+spec fn Planner.calls_for(self, action: Action, urgent: Window, now: Int) -> Bool {
+  Limits { lag, shortest_sleep, longest_sleep } = @limits
+  if now < urgent.earliest and urgent.latest < now + lag + shortest_sleep {
+    action == :stay_awake_until(urgent.earliest)
+  } else if not @has_nothing_open(now) {
+    action is :take_event
+  } else if not @has_nothing_open(now + lag) {
+    action is :stay_awake_until(time)
+      and @has_nothing_open(time - 1)
+      and not @has_nothing_open(time)
+  } else {
+    action is :sleep_with_timer(timer) and timer == min(urgent.latest - lag, now + longest_sleep)
+  }
 }
 
 // A limit on the events that a wake-up at `now` has yet to give.

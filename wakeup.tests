@@ -381,3 +381,110 @@ test "each refusal's text gives its real reason" {
 
   panic("the mistake wasn't refused")
 }
+
+// Adds the alarms at time 0, on a watch that wakes up to 3 ticks late.
+fn slow_planner(alarms: [Alarm<Char>]) -> Planner<Char> {
+  var planner = Planner<Char>.new(4)
+  planner.set_limits(limits(3, 2, 1000))
+  for alarm in alarms { _ = planner.add(alarm, 0) }
+  planner
+}
+
+// Expects to be told to take an event, and that it fires this chore.
+fn expect_to_fire(edit planner: Planner<Char>, now: Tick, chore: Char) {
+  expect planner.next_action(now) == :take_event
+  expect planner.next_event(now) is some(:fired(_, alarm)) and alarm.chore == chore
+}
+
+test "instant hardware sleeps until the deadline" {
+  var planner = Planner<Char>.new(1)
+  expect planner.next_action(0) == :sleep
+  _ = planner.add(once('a', 10, 20), 0)
+  expect planner.next_action(0) == :sleep_with_timer(20)
+  expect_to_fire(edit planner, 20, 'a')
+}
+
+test "slow hardware stays awake for a window that opens within the lag" {
+  var planner = slow_planner([once('a', 10, 20), once('b', 20, 40)])
+  expect planner.next_wake() == 20 and planner.next_action(0) == :sleep_with_timer(17)
+  expect_to_fire(edit planner, 17, 'a')
+  expect planner.next_action(17) == :stay_awake_until(20)
+  expect_to_fire(edit planner, 20, 'b')
+  expect planner.next_action(20) == :sleep
+}
+
+test "it goes back to sleep if the window opens a tick later" {
+  var planner = slow_planner([once('a', 10, 20), once('b', 21, 40)])
+  expect_to_fire(edit planner, 17, 'a')
+  expect planner.next_action(17) == :sleep_with_timer(37)
+}
+
+test "an open alarm waits for an urgent one that's too near to sleep for" {
+  var planner = slow_planner([once('a', 100, 100), once('b', 50, 200)])
+  expect planner.next_action(0) == :sleep_with_timer(97)
+  expect planner.next_action(each(96, 97)) == :stay_awake_until(100)
+  expect_to_fire(edit planner, 100, 'a')
+  expect_to_fire(edit planner, 100, 'b')
+}
+
+test "it goes ahead if a button leaves time for the shortest sleep" {
+  var planner = slow_planner([once('a', 100, 100), once('b', 50, 200)])
+  expect_to_fire(edit planner, 95, 'b')
+  expect planner.next_action(95) == :sleep_with_timer(97)
+}
+
+test "an open alarm doesn't wait for another with the same deadline" {
+  alarms = [once('a', 99, 100), once('b', 90, 100), once('c', 10, 500)]
+  var planner = slow_planner(each(every_order).map(at => alarms[at]))
+  expect_to_fire(edit planner, 97, 'b')
+  expect planner.next_action(97) == :stay_awake_until(99)
+  expect_to_fire(edit planner, 99, 'a')
+  expect_to_fire(edit planner, 99, 'c')
+}
+
+test "the longest sleep cuts a long wait into parts" {
+  var planner = slow_planner([once('a', 2400, 2500)])
+  expect planner.next_action(0) == :sleep_with_timer(1000)
+  expect planner.next_action(1002) == :sleep_with_timer(2002)
+  expect planner.next_action(2002) == :sleep_with_timer(2497)
+  expect_to_fire(edit planner, 2500, 'a')
+}
+
+test "waking later than the lag allows is oversleeping" {
+  var planner = slow_planner([once('a', 2400, 2500)])
+  expect planner.next_action(2501) == :take_event
+  expect planner.next_event(2501) is some(:missed(_, alarm, 1)) and alarm.chore == 'a'
+}
+
+test "a new lag applies to the alarms that are waiting" {
+  var planner = slow_planner([repeating('a', 100, 110, 100)])
+  expect planner.next_action(0) == :sleep_with_timer(107)
+  planner.set_limits(Limits { ..planner.limits, lag: 50 })
+  expect planner.next_action(0) == :sleep_with_timer(60)
+  expect planner.next_action(60) == :stay_awake_until(100)
+  expect_to_fire(edit planner, 100, 'a')
+  expect planner.next_action(100) == :sleep_with_timer(160)
+}
+
+test "a deadline can be less than the lag from the clock's start" {
+  expect slow_planner([once('a', 2, 2)]).next_action(0) == :stay_awake_until(2)
+}
+
+test "a time plus the limits can be past the clock's end" {
+  last = Int.max_value()
+  var planner = slow_planner([once('a', last, last)])
+  planner.set_limits(limits(3, 2, last))
+  expect planner.next_action(last - 10) == :sleep_with_timer(last - 3)
+  planner.set_limits(limits(last, last, last))
+  expect planner.next_action(each(0, 1, last - 1)) == :stay_awake_until(last)
+  expect_to_fire(edit planner, last, 'a')
+}
+
+test "an alarm that repeats faster than the watch can sleep keeps it awake, and starves nothing" {
+  var planner = slow_planner([repeating('r', 4, 4, 4), once('a', 0, 30)])
+  for now in 0..100 by 4 {
+    if now == 28 { expect_to_fire(edit planner, now, 'a') }
+    expect planner.next_action(now) == :stay_awake_until(now + 4)
+    expect_to_fire(edit planner, now + 4, 'r')
+  }
+}

@@ -2,7 +2,7 @@
 // reused. The list shares no logic with the package.
 
 import random
-import wakeup { Alarm, Handle, Limits, Planner, Refusal, Window }
+import wakeup { Action, Alarm, Handle, Limits, Planner, Refusal, Window }
 
 data Entry { id: Int, earliest: Int, latest: Int, period: Int? }
 
@@ -29,6 +29,7 @@ type Step =
   | set_limits(Period, Period, Period)
   | take_one_event
   | wake_when_told
+  | do_as_told(Period)
   | wait(Period)
   | set_clock_back(Period)
 
@@ -90,6 +91,21 @@ fn Pair.set_limits(edit self, limits: Limits) {
 }
 
 fn Pair.most_urgent(self) -> Entry? { @entries.min_by(entry => (entry.latest, entry.earliest)) }
+
+fn Pair.next_action(self) -> Action {
+  Limits { lag, shortest_sleep, longest_sleep } = @limits
+  urgent = @most_urgent() else return :sleep
+  if urgent.earliest > @now and urgent.latest < @now + lag + shortest_sleep {
+    return :stay_awake_until(urgent.earliest)
+  }
+
+  if @entries.any(entry => entry.earliest <= @now) { return :take_event }
+  if @entries.map(entry => entry.earliest).min() is some(opening) and opening <= @now + lag {
+    return :stay_awake_until(opening)
+  }
+
+  :sleep_with_timer(Int(min(i128(urgent.latest - lag), i128(@now) + longest_sleep)))
+}
 
 // Returns how many windows the event says were missed, or none if there was no event.
 fn Pair.take_event(edit self) -> Int? {
@@ -161,6 +177,13 @@ fn Pair.apply(edit self, step: Step) {
       @now = max(@now, deadline)
       while @take_event() is some(missed) { expect missed == 0 or has_overslept }
     }
+    // The watch may wake later than its lag allows.
+    :do_as_told(lateness) => match @planner.next_action(@now) {
+      :sleep => {}
+      :sleep_with_timer(timer) => @now = timer + lateness
+      :stay_awake_until(time) => @now = time
+      :take_event => expect @take_event() is not none
+    }
     :wait(ticks) => @now += ticks
     // A window can close 4 ticks before now, and that mustn't be negative.
     :set_clock_back(ticks) => @now = max(@now - ticks, 4)
@@ -168,6 +191,7 @@ fn Pair.apply(edit self, step: Step) {
 
   expect @planner.size == @entries.size and @planner.limits == @limits
   expect @planner.next_wake() == @entries.map(entry => entry.latest).min()
+  expect @planner.next_action(@now) == @next_action()
 }
 
 fn Pair.expect_same_alarms(self) {
