@@ -166,8 +166,9 @@ pub fn wake_up_ends(edit planner: Planner<Int>, now: Tick) -> Int {
   events
 }
 
-// A watch that never sleeps past `next_wake`. It may do anything else, such as waking early,
-// changing alarms in the middle of a wake-up, or setting its clock back.
+// A watch that does as `next_action` tells it, or else never sleeps past `next_wake`. It may do
+// anything else, such as waking early, changing alarms or limits in the middle of a wake-up, or
+// setting its clock back.
 pub type PunctualWatch { planner: Planner<Int>, now: Tick }
   claim @planner.has_nothing_overdue(@now)
 
@@ -180,6 +181,9 @@ pub type Step =
   | next_event
   // The clock goes to this time, unless `next_wake` comes first.
   | sleep_until(Tick)
+  // If it's told to wait, the clock goes to this time, but no further than the end of staying
+  // awake, or the lag after its timer. This step never looks at `next_wake`.
+  | do_as_told(Tick)
 
 pub fn PunctualWatch.new(capacity: Capacity, now: Tick) -> PunctualWatch {
   PunctualWatch { planner: Planner<Int>.new(capacity), now }
@@ -188,6 +192,7 @@ pub fn PunctualWatch.new(capacity: Capacity, now: Tick) -> PunctualWatch {
 // A punctual watch never misses an alarm.
 pub fn PunctualWatch.apply(edit self, step: Step) -> Event<Int>? {
   claim result is not some(:missed(_, _, _))
+  claim never panics except [wakeup.out_of_generations]
 
   match step {
     :add(alarm) => _ = @planner.add(alarm, @now) catch _ { return none }
@@ -197,6 +202,12 @@ pub fn PunctualWatch.apply(edit self, step: Step) -> Event<Int>? {
     :set_limits(limits) => @planner.set_limits(limits) catch _ {}
     :next_event => return @planner.next_event(@now)
     :sleep_until(time) => @now = min(time, @planner.next_wake() else time)
+    :do_as_told(time) => match @planner.next_action(@now) {
+      :sleep => @now = time
+      :sleep_with_timer(timer) => @now = timer + min(time - timer, @planner.limits.lag)
+      :stay_awake_until(end) => @now = min(time, end)
+      :take_event => return @planner.next_event(@now)
+    }
   }
 
   none
@@ -231,7 +242,7 @@ pub fn PunctualWatch.firing_times(
   times
 }
 
-// Runs the README's loop up to `until`, and returns how many times it woke, or none if it missed an
+// Wakes at each `next_wake` up to `until`, and returns how many times, or none if it missed an
 // alarm. It serves every window that closes by then, and no rival plan does so in fewer wake-ups.
 pub fn wakes_fewest_times(edit planner: Planner<Int>, until: Tick, rival: [Tick]) -> Int? {
   proved require serves_all(rival, planner, until)
@@ -260,6 +271,60 @@ pub fn wakes_fewest_times(edit planner: Planner<Int>, until: Tick, rival: [Tick]
 
     wakes += 1
     spec previous = now
+  }
+
+  wakes
+}
+
+// Runs the README's loop from `start`, until it has served every window that closes by `until`.
+// Each sleep overruns by the next of `delays`, up to the lag. Returns how many times it woke, apart
+// from sleeps that the longest sleep cut short, or none if it missed an alarm or was told to do
+// something useless. No rival plan for instant hardware takes fewer wake-ups.
+pub fn slow_hardware_wakes_no_more(
+  edit planner: Planner<Int>,
+  start: Tick,
+  until: Tick,
+  delays: [Tick],
+  rival: [Tick],
+) -> Int? {
+  proved require planner.has_nothing_overdue(start) and serves_all(rival, planner, until)
+  claim terminates
+  claim result is some(count) and count <= rival.size
+  claim if planner.next_wake() is some(time) { until < time }
+
+  limits = planner.limits
+  var now = start, sleeps = 0, wakes = 0
+
+  // The deadline that the latest full sleep was for.
+  spec var previous = -1
+  while planner.next_wake() is some(deadline) and deadline <= until {
+    invariant planner.limits == limits and planner.has_nothing_overdue(now)
+    invariant serves_all(rival, planner, until)
+    invariant previous <= now + limits.lag and wakes <= rival.count(time => time <= previous)
+    decreases (until - now, planner.most_events_left(now))
+
+    match planner.next_action(now) {
+      :sleep => return none
+      :sleep_with_timer(timer) => {
+        is_cut_short = limits.longest_sleep < deadline - limits.lag - now
+        if not is_cut_short {
+          // This deadline's window opens more than the lag from now, and so after the previous
+          // deadline. The rival has to wake in that window too.
+          prove any time in rival { previous < time <= deadline }
+
+          wakes += 1
+          spec previous = deadline
+        }
+
+        now = timer + min(delays.get(sleeps) else 0, limits.lag)
+        sleeps += 1
+      }
+      :stay_awake_until(time) => now = time
+      :take_event => {
+        some(:fired(handle, alarm)) = planner.next_event(now) else return none
+        proof serves_the_rest(rival, alarm, planner.get(handle), until)
+      }
+    }
   }
 
   wakes
@@ -300,7 +365,7 @@ spec fn Step.changes(self, handle: Handle) -> Bool {
   match self {
     :cancel(named) | :move(named, _) => named == handle
     :clear => true
-    :add(_) | :set_limits(_) | :next_event | :sleep_until(_) => false
+    :add(_) | :set_limits(_) | :next_event | :sleep_until(_) | :do_as_told(_) => false
   }
 }
 

@@ -36,3 +36,20 @@ test "a handle that's been cleared stays harmless once its slot is used again" {
   _ = make_call(edit planner, :cancel(stale))
   expect make_call(edit planner, :next_event(20)) is some(named) and named != stale
 }
+
+test "a watch that does as it's told wakes early, then as late as it may, and stays awake" {
+  var watch = PunctualWatch.new(1, 0), steps = List<Step>()
+  handle = watch.planner.add(every_hundred, 0)
+  steps.push(:set_limits(Limits { lag: 15, shortest_sleep: 2, longest_sleep: 1000 }))
+  for time in [4, 999, 999, 999, 999, 205, 999, 999] { steps.push(:do_as_told(time)) }
+  expect watch.firing_times(handle, every_hundred, steps) == [10, 120, 210]
+}
+
+test "slow hardware beats that rival too, apart from the sleeps that are cut short" {
+  (longest_sleep, wakes) = each((1000, 3), (50, 3), (2, 0))
+  var planner = Planner<Int>.new(2)
+  planner.set_limits(Limits { lag: 3, shortest_sleep: 2, longest_sleep })
+  _ = planner.add(every_hundred, 0)
+  _ = planner.add(Alarm { chore: 1, window: Window { earliest: 50, latest: 112 } }, 0)
+  expect slow_hardware_wakes_no_more(edit planner, 0, 300, [3, 0, 99], [10, 50, 110, 210]) == wakes
+}
