@@ -1,7 +1,7 @@
 // Checks the number of wake-ups against a search of every possible plan. A set of ticks, whether
 // it's a window or a plan, is a mask with a bit for each tick.
 
-import wakeup { Alarm, Planner, Window }
+import wakeup { Alarm, Limits, Planner, Window }
 
 fn ticks_in(earliest: Int, latest: Int) -> Int { (1 << (latest + 1)) - (1 << earliest) }
 
@@ -99,4 +99,86 @@ test "repeating, moved and cancelled alarms take the fewest wake-ups too" (reque
   }
 
   expect_best_plan(edit planner, windows, horizon)
+}
+
+// Does as it's told until the table is empty, and expects each window to be served once, by waits
+// that are within the limits. Each sleep overruns by the next of `delays`, up to the lag. A
+// negative one is a button that wakes it early. Returns how many sleeps ran their full course.
+fn count_slow_wakes(windows: [Window], limits: Limits, delays: [Int]) -> Int {
+  var planner = Planner<Int>.new(max(windows.size, 1))
+  planner.set_limits(limits)
+  for chore, window in windows { _ = planner.add(Alarm { chore, window }, 0) }
+
+  var now = 0, sleeps = 0, wakes = 0, served = List<Int>()
+  loop {
+    match planner.next_action(now) {
+      :sleep => break
+      :sleep_with_timer(timer) => {
+        expect limits.shortest_sleep <= timer - now <= limits.longest_sleep
+        delay = min(delays[sleeps % delays.size], limits.lag)
+        is_cut_short =
+          timer - now == limits.longest_sleep and planner.next_wake() != timer + limits.lag
+        if delay >= 0 and not is_cut_short { wakes += 1 }
+        now = max(timer + delay, now + 1)
+        sleeps += 1
+      }
+      :stay_awake_until(time) => {
+        expect 0 < time - now < limits.lag + limits.shortest_sleep
+        now = time
+      }
+      :take_event => {
+        some(:fired(_, alarm)) = planner.next_event(now) else panic("no alarm fired")
+        expect windows[alarm.chore].earliest <= now <= windows[alarm.chore].latest
+        served.push(alarm.chore)
+      }
+    }
+  }
+
+  expect served.sorted() == List.filled_by(windows.size, chore => chore)
+  wakes
+}
+
+test "slow hardware wakes no more than the best plan, for any three windows on eight ticks" {
+  set_time_limit(120s)
+  var choices = List<Window>()
+  for earliest in 0..8 {
+    for latest in earliest..8 { choices.push(Window { earliest, latest }) }
+  }
+
+  for i, first in choices {
+    for j, second in choices[i..] {
+      for third in choices[i + j..] {
+        windows = [first, second, third]
+        fewest = fewest_possible(windows.map(w => ticks_in(w.earliest, w.latest)), 8)
+        for (lag, shortest_sleep) in [(0, 2), (1, 1), (2, 1), (2, 2)] {
+          limits = Limits { lag, shortest_sleep, longest_sleep: 8 }
+          for delay in 0..=lag { expect count_slow_wakes(windows, limits, [delay]) <= fewest }
+        }
+      }
+    }
+  }
+}
+
+type Delay = Int where -3 <= it <= 5
+type Delays = List<Delay> where it.size >= 1
+type Shortest = Int where 1 <= it <= 5
+
+// The longest sleep is `spare` ticks more than the shortest.
+data Hardware { lag: Length, shortest: Shortest, spare: Start, delays: Delays }
+
+test "nor does it with other limits, uneven delays and buttons" (
+  spans: List<(Start, Length)>,
+  hardware: Hardware,
+) {
+  windows =
+    spans.map(((start, width)) => Window { earliest: start, latest: min(start + width, 11) })
+  shortest_sleep = hardware.shortest
+  limits = Limits {
+    lag: hardware.lag,
+    shortest_sleep,
+    longest_sleep: shortest_sleep + hardware.spare,
+  }
+
+  wakes = count_slow_wakes(windows, limits, hardware.delays.map(delay => Int(delay)))
+  expect wakes <= fewest_possible(windows.map(w => ticks_in(w.earliest, w.latest)), 12)
 }
