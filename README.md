@@ -91,23 +91,27 @@ a `cancel` for each alarm.
 
     stet build demo/main.stet -o tmp/demo && tmp/demo
 
-The demo runs a year of chores in a table of 256 slots, once with exact timers and once with
-windows. The exact timers start at different times, and share a wake-up only when they coincide.
-Both years together take about 0.1 s on one x86-64 core, or 30 ns an alarm.
+The demo runs a year of chores in a table of 256 slots: with exact timers, with windows, and with
+windows on slow hardware. The exact timers start at different times, and share a wake-up only when
+they coincide. The slow watch wakes 0 to 3 ms late, and sleeps for 2 ms to 512 seconds. It has one
+wake-up fewer because it does its first refresh at boot, before it sleeps. The three years together
+take about 0.17 s on one x86-64 core, or 35 ns an alarm.
 
 ```text
-In 365 days         exact timers  with windows
-screen refreshes         525,600       525,600
-step counts              525,600       525,600
-pulse readings           210,240       210,240
-phone check-ins          315,360       315,360
-battery checks            52,560        52,560
-calendar syncs               365           365
-reminders                  2,585         2,585
-wake-ups               1,629,360       630,721
+In 365 days         exact timers  with windows  slow to wake
+screen refreshes         525,600       525,600       525,600
+step counts              525,600       525,600       525,600
+pulse readings           210,240       210,240       210,240
+phone check-ins          315,360       315,360       315,360
+battery checks            52,560        52,560        52,560
+calendar syncs               365           365           365
+reminders                  2,585         2,585         2,585
+misses                         0             0             0
+wake-ups               1,629,360       630,721       630,720
 
 The windows saved 998,639 wake-ups, or 61%.
 The average sleep grew from 19 seconds to 49.
+The slow watch was told to stay awake for 3,002 ms in all.
 ```
 
 ## What's proved and what's tested

@@ -1,8 +1,9 @@
 // Simulates a year on an electronic-paper watch, whose clock ticks in milliseconds. It lives the
-// year twice, first with exact timers and then with tolerance windows, and compares the wake-ups.
+// year with exact timers, with tolerance windows, and with those windows on hardware that's slow to
+// wake, and compares the wake-ups.
 
 import random
-import wakeup { Alarm, Handle, Planner, Tick, Window }
+import wakeup { Alarm, Event, Handle, Limits, Planner, Tick, Window }
 
 const second = 1000
 const minute = 60 * second
@@ -12,6 +13,9 @@ const day = 24 * hour
 const slots = 256
 const days_booked_ahead = 30
 const reminders_a_day = 8
+const slow_limits = Limits { lag: 3, shortest_sleep: 2, longest_sleep: 512 * second }
+
+type Kind = exact | tolerant | slow
 
 // Each chore may be done this much before or after its ideal time.
 table Chore | title: Str         | period: Tick? | early: Tick | late: Tick {
@@ -24,7 +28,13 @@ table Chore | title: Str         | period: Tick? | early: Tick | late: Tick {
   reminder  | "reminders"        | none          | 30 * second | 0
 }
 
-data Tally { wakes: Int = 0, fired: [Int; Chore.all.size] = [0; Chore.all.size] }
+data Tally {
+  wakes: Int = 0,
+  fired: [Int; Chore.all.size] = [0; Chore.all.size],
+  missed: Int = 0,
+  // How many ticks the watch was told to stay awake for.
+  awake: Int = 0,
+}
 
 type Watch {
   is_tolerant: Bool,
@@ -90,17 +100,15 @@ fn Watch.sync_calendar(edit self, now: Tick) {
   @book_reminders(date, now)
 }
 
-// This is the firmware's main loop, except that it jumps to each wake-up where a watch would sleep.
-fn Watch.run(edit self) {
-  while @planner.next_wake() is some(now) {
-    @tally.wakes += 1
-    while @planner.next_event(now) is some(event) {
-      :fired(handle, alarm) = event else panic("this watch never oversleeps")
+fn Watch.handle_event(edit self, event: Event<Chore>, now: Tick) {
+  match event {
+    :missed(_, _, count) => @tally.missed += count
+    :fired(handle, alarm) => {
       if not alarm.window.earliest <= now <= alarm.window.latest { panic("outside its window") }
       @tally.fired[Int(alarm.chore)] += 1
       if alarm.chore == :calendar { @sync_calendar(now) }
 
-      // Stopping by the ideal time gives both kinds of watch exactly the same chores.
+      // Stopping by the ideal time gives every kind of watch exactly the same chores.
       if alarm.period is some(period) and @ideal_time(alarm) + period >= @days * day {
         _ = @planner.cancel(handle)
       }
@@ -108,30 +116,62 @@ fn Watch.run(edit self) {
   }
 }
 
-fn simulate_watch(days: Int, is_tolerant: Bool) -> Tally {
-  var watch = Watch { is_tolerant, days }
+// Instant hardware can simply wake at each deadline.
+fn Watch.run_instant(edit self) {
+  while @planner.next_wake() is some(now) {
+    @tally.wakes += 1
+    while @planner.next_event(now) is some(event) { @handle_event(event, now) }
+  }
+}
+
+// This is the firmware's main loop, except that its clock jumps where a watch would wait.
+fn Watch.run_slow(edit self) {
+  @planner.set_limits(slow_limits)
+
+  // The delays have their own generator, so that the reminders are those of the other years.
+  var now = 0, delays = random.new(3)
+  loop {
+    match @planner.next_action(now) {
+      :sleep => return
+      :sleep_with_timer(timer) => {
+        now = timer + delays.between(0, slow_limits.lag)
+        @tally.wakes += 1
+      }
+      :stay_awake_until(time) => {
+        @tally.awake += time - now
+        now = time
+      }
+      :take_event => @handle_event(@planner.next_event(now) else panic("no event was due"), now)
+    }
+  }
+}
+
+fn simulate_watch(days: Int, kind: Kind) -> Tally {
+  var watch = Watch { is_tolerant: kind != :exact, days }
   watch.boot()
-  watch.run()
+  if kind == :slow { watch.run_slow() } else { watch.run_instant() }
   watch.tally
 }
 
-fn print_row(title: Str, exact: Int, planned: Int) {
-  Console.print(
-    title.pad_end(18) + exact.with_commas().pad_start(14) + planned.with_commas().pad_start(14)
-  )
+fn print_row(title: Str, tallies: [Tally], figure: fn(Tally) -> Int) {
+  cells = tallies.map(tally => figure(tally).with_commas().pad_start(14))
+  Console.print(title.pad_end(18) + cells.join(""))
 }
 
 fn main() {
   days = 365
-  exact = simulate_watch(days, false)
-  planned = simulate_watch(days, true)
+  exact = simulate_watch(days, :exact)
+  planned = simulate_watch(days, :tolerant)
+  slow = simulate_watch(days, :slow)
+  tallies = [exact, planned, slow]
 
-  Console.print("In {days} days".pad_end(18) + "  exact timers  with windows")
+  Console.print("In {days} days".pad_end(18) + "  exact timers  with windows  slow to wake")
   for chore in Chore.all {
-    print_row(chore.title, exact.fired[Int(chore)], planned.fired[Int(chore)])
+    print_row(chore.title, tallies, tally => tally.fired[Int(chore)])
   }
 
-  print_row("wake-ups", exact.wakes, planned.wakes)
+  print_row("misses", tallies, tally => tally.missed)
+  print_row("wake-ups", tallies, tally => tally.wakes)
   saved = exact.wakes - planned.wakes
   Console.print(
     "\nThe windows saved {saved.with_commas()} wake-ups, or {100 * saved / exact.wakes}%."
@@ -140,4 +180,5 @@ fn main() {
     "The average sleep grew from {days * day / exact.wakes / second} seconds"
       + " to {days * day / planned.wakes / second}."
   )
+  Console.print("The slow watch was told to stay awake for {slow.awake.with_commas()} ms in all.")
 }
