@@ -36,7 +36,6 @@ None.
   same wake-up, even if it's a retry.
 - Moving a repeating alarm replaces its next window, and the later ones follow from the new one.
 - If several refusals apply, the first of these is given: a stale handle, a backward window, a
-  window that has closed, windows that overlap, a full table. For limits, a shortest sleep of 0 comes
-  before a longest that's less than the shortest.
+  window that has closed, windows that overlap, a full table.
 - The planner doesn't remember the time. If the caller's clock goes back, alarms wait for their
   windows, and those that have fired don't fire again.

@@ -2,19 +2,21 @@
 
 A fixed table of alarms for a watch that should sleep as much as it can. You give each alarm the
 earliest and the latest time that would do. The planner sleeps until the soonest deadline, and then
-fires every alarm whose window has opened, which takes the fewest wake-ups possible.
+fires every alarm whose window has opened, which takes the fewest wake-ups possible. If your
+hardware is slow to wake, it plans for that too, with no more wake-ups.
 
 ## Using it
 
 Add the package to your project with `stet add PATH/TO/THIS/FOLDER watch/wakeup`. Then:
 
 ```stet
-import watch/wakeup { Alarm, Planner, Window }
+import watch/wakeup { Alarm, Limits, Planner, Window }
 
 type Chore = refresh | count_steps | remind
 
 fn main() {
   var planner = Planner<Chore>.new(256)  // This is the only call that allocates.
+  planner.set_limits(Limits { lag: 4, shortest_sleep: 2, longest_sleep: 1000 })
   var now = 0
 
   minute = Window { earliest: 60, latest: 62 }
@@ -23,27 +25,31 @@ fn main() {
   tea = planner.add(Alarm { chore: :remind, window: Window { earliest: 10, latest: 20 } }, now)
   planner.move(tea, Window { earliest: 100, latest: 130 }, now)
 
-  while planner.next_wake() is some(deadline) {
-    now = deadline  // A real watch sleeps until then, and reads its clock.
-    while planner.next_event(now) is some(event) {
-      match event {
+  // A real watch waits where this sets `now`, and reads its clock each time around.
+  loop {
+    match planner.next_action(now) {
+      :sleep => break  // A real watch sleeps until a button is pressed.
+      :sleep_with_timer(timer) => now = timer + 1  // This one wakes a tick late.
+      :stay_awake_until(time) => now = time
+      :take_event => match planner.next_event(now) else continue {
         :fired(_, alarm) => Console.print("{now}: {alarm.chore}")
         :missed(_, alarm, count) => Console.print("{now}: slept through {count} of {alarm.chore}")
       }
     }
 
-    if now >= 120 { _ = planner.cancel(refresh) }
+    if planner.get(tea) is none { _ = planner.cancel(refresh) }
   }
 }
 ```
 
-That does four chores in two wake-ups:
+That does four chores in two wake-ups. Each time, the watch wakes a tick before the refresh's window
+opens, and stays awake for it:
 
 ```text
-62: refresh
-62: count_steps
-122: refresh
-122: remind
+60: refresh
+60: count_steps
+120: refresh
+120: remind
 ```
 
 | Call | What it does |
@@ -53,24 +59,26 @@ That does four chores in two wake-ups:
 | `move(handle, window, now)` | Gives an alarm a new window, or fails with a `Refusal` such as `:stale_handle`. |
 | `cancel(handle)` | Removes an alarm. Returns false if it had already gone. |
 | `clear()` | Removes every alarm, to start over. |
-| `next_wake()` | Returns the time to sleep until, or none if there are no alarms. Ask again after any change. |
+| `set_limits(limits)` | Says what the hardware can do, or fails with a `Refusal` such as `:zero_sleep`. |
+| `next_action(now)` | Says what to do next, and changes nothing. Ask again after doing it, and after any change. |
+| `next_wake()` | Returns the soonest deadline, whatever the limits are, or none if there are no alarms. |
 | `next_event(now)` | Takes one alarm whose window has opened, or returns none. |
-| `get(handle)`, `size`, `capacity()` | Read the table. |
+| `get(handle)`, `size`, `capacity()`, `limits` | Read the table and the limits. |
 
 - **Time** is a count of ticks from 0 to 2^63 - 1, in whatever unit your clock has. Extend a 32-bit
   counter so that it doesn't wrap. A window includes both ends. One that's backward, or has already
   closed, is refused.
 - **Use a clock that nobody sets,** such as the time since boot. If it's put a year ahead by mistake
   and then corrected, a repeating alarm stays silent for that year, unless you move it.
-- **Waking late** by even a tick makes an alarm `:missed`. If your hardware is slow to wake, set
-  its timer before `next_wake()` by the longest that it can take, and then stay awake until that
-  tick. A narrow window may not have opened yet, and going back to sleep could miss it.
-- **Leave your own slack,** since the planner takes waking and chores to be instant. Read the clock
-  once for each wake-up, and end each window early enough for the chores that may run ahead of it. A
-  long one can still make a later alarm `:missed`.
-- **To retry a chore,** give it a window that opens after `now`. One that's already open fires in
-  the same wake-up, so a chore that keeps failing would keep the watch awake.
-- **Waking early,** as for a button, is fine. Call `next_event` then too, since whatever is open can
+- **Waking later than the lag allows,** by even a tick, can make an alarm `:missed`.
+- **Leave your own slack,** since the planner takes chores, and your loop itself, to be instant. End
+  each window early enough for the chores that may run ahead of it. A long one can still make a
+  later alarm `:missed`. Count the time that it takes to set the timer as part of the shortest
+  sleep.
+- **To retry a chore,** give it a window that opens at least the lag plus the shortest sleep after
+  `now`. A nearer one may fire in the same wake-up, so a chore that keeps failing would keep the
+  watch awake.
+- **Waking early,** as for a button, is fine. Ask `next_action` then too, since whatever is open can
   share that wake-up.
 - **A repeating alarm** has a `period`, which has to be more than `latest - earliest`. It keeps one
   slot and one handle until you cancel it or clear the table, and doesn't drift. Windows that you
@@ -83,9 +91,37 @@ That does four chores in two wake-ups:
   may cancel or move an unrelated alarm. So don't start over with `Planner.new`, which also
   allocates.
 
-`next_wake` takes constant time. Adding, moving, cancelling and firing each update two tournament
-trees, in time that's logarithmic in the capacity. `clear` looks at every slot, and does the work of
-a `cancel` for each alarm.
+`next_action` and `next_wake` take constant time. Adding, moving, cancelling and firing each update
+two tournament trees, in time that's logarithmic in the capacity. `clear` looks at every slot, and
+does the work of a `cancel` for each alarm.
+
+## Hardware that's slow to wake
+
+| Limit | What it is, in ticks | At first |
+|-|-|-|
+| `lag` | The most that the watch may wake after its timer | 0 |
+| `shortest_sleep` | How near the timer can be set | 1 |
+| `longest_sleep` | How far ahead it can be set | 2^63 - 1 |
+
+You can change them at any time, as in `planner.set_limits(Limits { ..planner.limits, lag: 50 })`
+for a cold watch. That leaves the alarms alone, and `clear` keeps the limits. A shortest sleep of 0
+is refused as `:zero_sleep`, and a longest that's less than the shortest as `:backward_sleeps`.
+
+The **most urgent** alarm has the soonest deadline, and of several, opens first. Whenever it has
+opened, the next event is about it. `next_action` gives the first of these that applies:
+
+1. `:sleep`, with no timer, if the table is empty.
+2. `:stay_awake_until` the most urgent alarm opens, if it hasn't yet, and its deadline is less than
+   the lag plus the shortest sleep from now. Other open alarms wait.
+3. `:take_event`, if any window has opened, even one that has since closed. Call `next_event` once,
+   with the same `now`.
+4. `:stay_awake_until` the next window opens, if that's at most the lag from now.
+5. `:sleep_with_timer`, at the soonest deadline less the lag, or at now plus the longest sleep,
+   whichever is sooner. The timer is a time on the clock, and not a length.
+
+No alarm is refused because of the limits. **One that repeats faster than the watch can sleep keeps
+it awake,** and so drains the battery. A period leaves time to sleep if each window opens at least
+the lag plus the shortest sleep after the last one closes.
 
 ## A simulated year
 
@@ -120,35 +156,47 @@ Proved of each call, for every capacity and any time, even one that's earlier th
 (wakeup.stet):
 
 - `next_wake` is the soonest deadline, and is none only if the table is empty.
-- `next_event` returns none only if no window has opened. Alarms that are at or past their deadlines
-  come before those that could wait.
+- `next_action` follows the five rules above, in a fixed number of steps.
+- Every timer is within the limits, and at least the lag before every deadline. A wait to stay awake
+  for ends after now, passes no deadline, and is less than the lag plus the shortest sleep.
+- `next_event` returns none only if no window has opened. If the most urgent alarm has opened, it
+  comes first. Alarms that are at or past their deadlines come before those that could wait.
 - An alarm that fires is inside its window. One that's reported missed has missed exactly as many
   windows as the report says.
 - No window is reported twice. After an event, a one-off alarm is gone, and a repeating one has gone
   on to its next window, or ended if the clock has no room for that.
 - Adding, moving, cancelling or firing one alarm leaves all the others as they were. A refusal
   changes nothing, and gives the first reason that applies.
-- A valid alarm is accepted exactly when the table has room.
+- A valid alarm is accepted exactly when the table has room, whatever the limits are.
+- `set_limits` accepts all limits but those two kinds, and changes nothing else. No other call
+  changes the limits.
 - `clear` leaves no alarm in the table, and keeps its capacity. So by the rules above, no earlier
   alarm is reported or wakes the watch, and every slot can be used again.
-- `add`, `move`, `cancel`, `clear`, `get`, `next_wake` and `next_event` always finish. They and
-  `new` never panic, unless one slot is used 2^63 times. That panics rather than revive a handle.
-- A window may be as wide and as far ahead, and a period as long, as the clock allows. No call or
-  type has a narrower limit than this page gives. That's proved from a caller's side, in
-  proved.stet.
+- `add`, `move`, `cancel`, `clear`, `get`, `set_limits`, `next_action`, `next_wake` and `next_event`
+  always finish. They and `new` never panic, unless one slot is used 2^63 times. That panics rather
+  than revive a handle.
+- A window may be as wide and as far ahead, a period as long, and the hardware's limits as large, as
+  the clock allows. No call or type has a narrower limit than this page gives. That's proved from a
+  caller's side, in proved.stet.
 
 Proved of a series of calls, of any length (proved.stet):
 
-- **Each alarm fires exactly once.** If your clock never passes `next_wake`, whether you're asleep
-  or busy, no alarm is missed, and one that you don't cancel, move or clear fires once in each of
-  its windows. A moved one does so from its new window. That holds even if you wake early, change
-  other alarms or set the clock back, and for alarms that you add after starting over.
-- **A wake-up ends.** If you don't change the table during it, it has at most twice as many events
-  as there are alarms, and `next_wake` is then in the future, or none.
+- **Each alarm fires exactly once.** Suppose that you do as `next_action` says and never wake more
+  than the lag after your timer, or that your clock never passes `next_wake`, whether you're asleep
+  or busy. Then no alarm is missed, and one that you don't cancel, move or clear fires once in each
+  of its windows, however narrow. A moved one does so from its new window. That holds even if you
+  wake early, change the limits or other alarms, or set the clock back, and for alarms that you add
+  after starting over.
+- **The events at one time end.** If you don't change the table, there are at most twice as many as
+  there are alarms, and `next_wake` is then in the future, or none.
 - **The wake-ups are the fewest possible.** Take the alarms in the table, repeating or not, and
   their windows that close by any given time. Waking at `next_wake` serves them all, and no other
   plan does so in fewer wake-ups. This doesn't cover waking early, or alarms that are added, moved,
   cancelled or cleared along the way.
+- **Slow hardware takes no more.** Doing as `next_action` says serves those same windows, however
+  late each wake-up is within the lag. It wakes no more often than any plan for instant hardware,
+  apart from sleeps that the longest sleep cuts short. This has the same exceptions, starts with no
+  alarm overdue, and keeps the same limits throughout.
 - **A stale handle is harmless.** The handle of an alarm that's over, cancelled or cleared can't
   cancel or move anything, and no event names it, whatever calls come between.
 - **Starting over makes every earlier handle stale,** however often you fill and clear the table.
@@ -160,9 +208,9 @@ Where the proofs stop:
 - They take "the alarms in the table" to be what `get` returns, and don't cover a handle from
   another planner.
 - "Inside its window" is about the `now` that you pass. Your own loop, timer and clock aren't
-  covered, and nor is how long a call or a chore takes.
+  covered, and nor is how long a call or a chore takes. Staying awake has to end on the tick.
 
-Checked by the compiler: those seven calls never allocate, as they're built in this project. To
+Checked by the compiler: those nine calls never allocate, as they're built in this project. To
 check that in your firmware, put `claim never allocates` on the function that calls them. No program
 can copy a planner (test/copy.sh).
 
@@ -171,8 +219,11 @@ Other tests back up the proofs, in case a claim says the wrong thing:
 
 - tests/model.tests compares every call with a plain list, on a clock that can go back.
 - tests/fewest.tests compares the wake-ups with a search of every plan, for all 65,780 choices of up
-  to five windows on six ticks, and for generated cases with repeats, moves and cancellations.
+  to five windows on six ticks, and for generated cases with repeats, moves and cancellations. It
+  does so for slow hardware too, with any three windows on eight ticks, and with generated limits,
+  delays and early wake-ups.
 - test/largest.stet fills 65,536 slots, and checks that each alarm fires once, in the fewest
-  wake-ups. test/largest_clear.stet clears that many, and tries every old handle on the new alarms.
+  wake-ups, and in no more on slow hardware. test/largest_clear.stet clears that many, and tries
+  every old handle on the new alarms.
 
-Checked at run time: a negative time or a capacity out of range panics in the caller.
+Checked at run time: a negative time or limit, or a capacity out of range, panics in the caller.
