@@ -156,7 +156,7 @@ Proved of each call, for every capacity and any time, even one that's earlier th
 (wakeup.stet):
 
 - `next_wake` is the soonest deadline, and is none only if the table is empty.
-- `next_action` follows the five rules above, in a fixed number of steps.
+- `next_action` follows the five rules above.
 - Every timer is within the limits, and at least the lag before every deadline. A wait to stay awake
   for ends after now, passes no deadline, and is less than the lag plus the shortest sleep.
 - `next_event` returns none only if no window has opened. If the most urgent alarm has opened, it
