@@ -1,7 +1,10 @@
 # Notes
 
 ## Open questions
-None.
+- **Should an undo work after the table is cleared?** The ticket remembers a cancelled alarm "until
+  it's brought back or another is cancelled", and doesn't mention clearing. But by rule 7, no alarm
+  from before a clearing may fire, as a last owner's reminder would on a watch that's been reset. We
+  keep rule 7: clearing forgets the alarm, and an undo then says "there is no cancel to undo".
 
 ## Rules that must always hold
 1. An alarm never fires outside its window.
@@ -14,8 +17,8 @@ None.
 4. A full table refuses a new alarm and loses none of the old ones. One with room never says that
    it's full.
 5. The handle of an alarm that's gone can never cancel or move another alarm in its planner, even
-   after I start over by clearing the table.
-6. Nothing is allocated after setup, even when I start over.
+   after I start over by clearing the table. It stays stale if an undo brings its alarm back.
+6. Nothing is allocated after setup, even when I start over or undo a cancel.
 7. After I clear the table, no earlier alarm fires, is reported missed or wakes the watch, and every
    slot can be used again.
 8. A window may be as wide and as far ahead, a period as long, and each of the hardware's limits as
@@ -28,14 +31,23 @@ None.
 12. Asking what to do next changes nothing, never fails, and doesn't look through the whole table.
 13. Changing the limits leaves every alarm and handle alone, and clearing the table keeps the
     limits.
+14. One cancel brings back one alarm at most. No window that has fired, or been reported missed,
+    comes back with it.
+15. An undo leaves every other alarm as it was. A refused one changes nothing, so I can try again
+    when there's room.
+16. The alarm that's remembered for an undo takes no slot, and doesn't wake the watch. An undo takes
+    no longer for a cancel that was long ago.
 
 ## Other rules
 - No order is promised between alarms with the same window, or among the open ones while the most
   urgent has yet to open.
-- An alarm that's added or moved in the middle of a wake-up, to a window that's open, fires in that
-  same wake-up, even if it's a retry.
+- An alarm that's added, moved or brought back in the middle of a wake-up, to a window that's open,
+  fires in that same wake-up, even if it's a retry.
 - Moving a repeating alarm replaces its next window, and the later ones follow from the new one.
 - If several refusals apply, the first of these is given: a stale handle, a backward window, a
   window that has closed, windows that overlap, a full table.
 - The planner doesn't remember the time. If the caller's clock goes back, alarms wait for their
   windows, and those that have fired don't fire again.
+- A window that I move an alarm to is a new one, even if the alarm has already fired at those times.
+  So an undo brings it back like any other.
+- If I cancel an alarm that's overdue, before its miss is reported, an undo doesn't report it either.
