@@ -66,6 +66,7 @@ pub table Refusal | reason: Str {
   windows_overlap | "the window is as long as the period, or longer"
   zero_sleep      | "the shortest sleep is less than a tick"
   backward_sleeps | "the longest sleep is less than the shortest"
+  nothing_to_undo | "there is no cancel to undo"
 }
 
 Refusal is Shown {
@@ -93,6 +94,8 @@ pub unique type Planner<Chore: Plain> {
   // These order the slots by the two ends of their alarms' windows.
   openings: Tournament<u64>,
   deadlines: Tournament<Urgency>,
+  // What `undo_cancel` would bring back, as it was when it was cancelled.
+  last_cancelled: Alarm<Chore>?,
   // How many alarms are waiting.
   pub readonly size: Size,
   pub readonly limits: Limits,
@@ -131,6 +134,7 @@ pub fn Planner.new(capacity: Capacity) -> Planner<Chore> {
     vacant: List.filled_by(capacity, index => u16(index)),
     openings: Tournament<u64>.new(capacity, no_opening),
     deadlines: Tournament<Urgency>.new(capacity, no_urgency),
+    last_cancelled: none,
     size: 0,
     limits: Limits { lag: 0, shortest_sleep: 1, longest_sleep: Int.max_value() },
   }
@@ -193,7 +197,8 @@ pub fn Planner.add(edit self, alarm: Alarm<Chore>, now: Tick) -> Handle fails Re
   @handle_at(index)
 }
 
-// Removes an alarm. Returns false, and changes nothing, if it was already gone.
+// Removes an alarm, and remembers it for `undo_cancel`. Returns false, and changes nothing, if it
+// was already gone.
 pub fn Planner.cancel(edit self, handle: Handle) -> Bool {
   claim never allocates
   claim never panics except [out_of_generations]
@@ -205,13 +210,23 @@ pub fn Planner.cancel(edit self, handle: Handle) -> Bool {
     identical(self, old self)
   }
 
-  if @get(handle) is none { return false }
+  alarm = @get(handle) else return false
   @release(handle.index)
+  @last_cancelled = alarm
   true
 }
 
+// Brings back the last alarm that was cancelled, under a new handle. A refusal changes nothing.
+pub fn Planner.undo_cancel(edit self, now: Tick) -> Handle fails Refusal {
+  alarm = @last_cancelled else fail :nothing_to_undo
+  handle = @add(alarm, now)
+  @last_cancelled = none
+  handle
+}
+
 // Removes every alarm, without reporting any, so that firmware can start over. Every handle that
-// was given before is stale for good. It may be called at any time, even during a wake-up.
+// was given before is stale for good, and no earlier cancel can be undone. It may be called at any
+// time, even during a wake-up.
 pub fn Planner.clear(edit self) {
   claim never allocates
   claim never panics except [out_of_generations]
@@ -237,6 +252,8 @@ pub fn Planner.clear(edit self) {
 
     if @slots[index].alarm is not none { @release(u16(index)) }
   }
+
+  @last_cancelled = none
 }
 
 // Gives an alarm a new window. It keeps its handle and its slot, so this works in a full table too.
@@ -495,7 +512,7 @@ spec fn Alarm.is_first_fault(self, refusal: Refusal, now: Int) -> Bool {
     :backward_window => @window.latest < @window.earliest
     :window_passed => @window.earliest <= @window.latest < now
     :windows_overlap => max(@window.earliest, now) <= @window.latest and not @is_well_formed()
-    :full | :stale_handle | :zero_sleep | :backward_sleeps => false
+    :full | :stale_handle | :zero_sleep | :backward_sleeps | :nothing_to_undo => false
   }
 }
 

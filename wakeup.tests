@@ -358,6 +358,7 @@ fn provoke(refusal: Refusal) {
     :windows_overlap => _ = planner.add(repeating('r', 10, 20, 10), 0)
     :zero_sleep => planner.set_limits(limits(7, 0, 9))
     :backward_sleeps => planner.set_limits(limits(7, 5, 4))
+    :nothing_to_undo => _ = planner.undo_cancel(0)
   }
 }
 
@@ -372,6 +373,7 @@ test "each refusal's text gives its real reason" {
     :windows_overlap => "the window is as long as the period, or longer"
     :zero_sleep => "the shortest sleep is less than a tick"
     :backward_sleeps => "the longest sleep is less than the shortest"
+    :nothing_to_undo => "there is no cancel to undo"
   }
 
   provoke(expected) catch refusal {
@@ -487,4 +489,101 @@ test "an alarm that repeats faster than the watch can sleep keeps it awake, and 
     expect planner.next_action(now) == :stay_awake_until(now + 4)
     expect_to_fire(edit planner, now + 4, 'r')
   }
+}
+
+// Adds the alarm at time 0, in a table of four slots, and cancels it.
+fn after_cancelling(alarm: Alarm<Char>) -> Planner<Char> {
+  var planner = Planner<Char>.new(4)
+  handle = planner.add(alarm, 0)
+  expect planner.cancel(handle)
+  planner
+}
+
+test "an undo brings a cancelled alarm back once, under a new handle" {
+  var planner = Planner<Char>.new(4)
+  expect planner.undo_cancel(0) fails :nothing_to_undo
+  stale = planner.add(once('a', 10, 20), 0)
+  expect planner.cancel(stale) and planner.size == 0 and planner.next_action(5) == :sleep
+
+  handle = planner.undo_cancel(5)
+  expect planner.get(handle) == once('a', 10, 20) and planner.next_wake() == 20
+  expect planner.get(stale) is none and not planner.cancel(stale)
+  expect planner.move(stale, Window { earliest: 50, latest: 60 }, 5) fails :stale_handle
+  expect planner.next_event(20) == :fired(handle, once('a', 10, 20))
+  expect planner.undo_cancel(20) fails :nothing_to_undo
+}
+
+test "only the last cancel that found its alarm is undone" {
+  var planner = Planner<Char>.new(4)
+  first = planner.add(once('a', 10, 20), 0)
+  second = planner.add(once('b', 30, 40), 0)
+  _ = planner.add(once('c', 1, 2), 0)
+  expect planner.cancel(first) and planner.cancel(second) and not planner.cancel(first)
+  (now, events) = each((2, "c"), (3, "missed:c"))
+  expect wake(edit planner, now) == events
+
+  handle = planner.undo_cancel(5)
+  expect planner.get(handle) == once('b', 30, 40) and planner.size == 1
+  expect planner.undo_cancel(5) fails :nothing_to_undo
+}
+
+test "a cancel can be undone on the window's last tick" {
+  var planner = after_cancelling(once('a', 10, 20))
+  _ = planner.undo_cancel(20)
+  expect_to_fire(edit planner, 20, 'a')
+}
+
+test "a tick later it's refused, unless the clock goes back" {
+  var planner = after_cancelling(once('a', 10, 20))
+  for _ in 0..2 { expect planner.undo_cancel(21) fails :window_passed }
+  expect planner.next_event(21) is none
+  _ = planner.undo_cancel(20)
+  expect_to_fire(edit planner, 20, 'a')
+}
+
+test "an undo that finds the table full can be tried again when there's room" {
+  var planner = Planner<Char>.new(1)
+  stale = planner.add(once('a', 10, 50), 0)
+  expect planner.cancel(stale)
+  heir = planner.add(once('b', 5, 8), 0)
+  expect planner.undo_cancel(6) fails :full
+  expect wake(edit planner, 8) == "b"
+
+  handle = planner.undo_cancel(9)
+  expect not planner.cancel(heir) and not planner.cancel(stale)
+  expect planner.get(handle) == once('a', 10, 50)
+}
+
+test "a full table is the last reason to refuse an undo" {
+  var planner = Planner<Char>.new(1)
+  handle = planner.add(once('a', 10, 50), 0)
+  expect planner.undo_cancel(0) fails :nothing_to_undo
+  expect planner.cancel(handle)
+  _ = planner.add(once('b', 5, 8), 0)
+  expect planner.undo_cancel(51) fails :window_passed
+}
+
+test "an alarm comes back where it was moved to, and under the limits of the day" {
+  var planner = Planner<Char>.new(4)
+  stale = planner.add(once('a', 10, 20), 0)
+  planner.move(stale, Window { earliest: 60, latest: 70 }, 0)
+  expect planner.cancel(stale)
+  planner.set_limits(limits(3, 2, 1000))
+
+  handle = planner.undo_cancel(30)
+  expect planner.get(handle) == once('a', 60, 70)
+  expect planner.next_action(30) == :sleep_with_timer(67)
+}
+
+test "no alarm from before starting over can be brought back" {
+  var planner = after_cancelling(once('a', 10, 20))
+  if each(false, true) { _ = planner.add(once('b', 10, 20), 0) }
+  planner.clear()
+  expect planner.undo_cancel(5) fails :nothing_to_undo
+  expect planner.next_action(5) == :sleep and wake(edit planner, 20) == ""
+
+  later = planner.add(once('c', 30, 40), 20)
+  expect planner.cancel(later)
+  _ = planner.undo_cancel(20)
+  expect wake(edit planner, 40) == "c"
 }
