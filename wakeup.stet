@@ -216,9 +216,11 @@ pub fn Planner.cancel(edit self, handle: Handle) -> Bool {
   true
 }
 
-// Brings back the last alarm that was cancelled, under a new handle. A refusal changes nothing.
+// Brings back the last alarm that was cancelled, under a new handle. If it repeats, it skips the
+// windows that have closed, and they're never reported. A refusal changes nothing.
 pub fn Planner.undo_cancel(edit self, now: Tick) -> Handle fails Refusal {
-  alarm = @last_cancelled else fail :nothing_to_undo
+  cancelled = @last_cancelled else fail :nothing_to_undo
+  alarm = cancelled.caught_up(now) else fail :window_passed
   handle = @add(alarm, now)
   @last_cancelled = none
   handle
@@ -416,6 +418,14 @@ fn Alarm.repeated(self, count: Int) -> Alarm<Chore>? {
   shift = try period.checked_mul(count)
   latest = try @window.latest.checked_add(shift)
   Alarm { ..self, window: Window { earliest: @window.earliest + shift, latest } }
+}
+
+// Returns the alarm at the first of its windows that hasn't closed, or none if it has no such
+// window.
+fn Alarm.caught_up(self, now: Tick) -> Alarm<Chore>? {
+  proved require @is_well_formed()
+
+  if now <= @window.latest { self } else { @repeated(@windows_closed(now)) }
 }
 
 // The slot is empty only if the table is.

@@ -587,3 +587,54 @@ test "no alarm from before starting over can be brought back" {
   _ = planner.undo_cancel(20)
   expect wake(edit planner, 40) == "c"
 }
+
+test "a repeating alarm comes back on its old rhythm, with no miss and no window twice" {
+  var planner = Planner<Char>.new(4)
+  first = planner.add(repeating('a', 100, 110, 100), 0)
+  expect wake(edit planner, 105) == "a" and planner.cancel(first)
+  second = planner.undo_cancel(105)
+  expect planner.get(second) == repeating('a', 200, 210, 100) and wake(edit planner, 105) == ""
+
+  (now, earliest, events) = each((410, 400, "a"), (411, 500, ""))
+  expect planner.cancel(second)
+  third = planner.undo_cancel(now)
+  expect planner.get(third) == repeating('a', earliest, earliest + 10, 100)
+  expect wake(edit planner, now) == events
+}
+
+test "a window that was reported missed doesn't come back, even if the clock does" {
+  var planner = Planner<Char>.new(1)
+  stale = planner.add(repeating('a', 100, 110, 100), 0)
+  expect wake(edit planner, 250) == "missed:aa" and planner.cancel(stale)
+  handle = planner.undo_cancel(105)
+  expect planner.get(handle) == repeating('a', 300, 310, 100)
+}
+
+test "an undo that's refused skips no windows" {
+  var planner = Planner<Char>.new(1)
+  stale = planner.add(repeating('a', 100, 110, 100), 0)
+  expect planner.cancel(stale)
+  _ = planner.add(once('b', 5, 8), 0)
+  expect planner.undo_cancel(950) fails :full
+  expect wake(edit planner, 8) == "b"
+  handle = planner.undo_cancel(8)
+  expect planner.get(handle) == repeating('a', 100, 110, 100)
+}
+
+test "an undo skips any number of windows at once" {
+  last = Int.max_value()
+  (period, now) = each((1, last), (1 << 62, 1 << 62))
+  var planner = after_cancelling(repeating('a', 0, 0, period))
+  handle = planner.undo_cancel(now)
+  expect planner.get(handle) == repeating('a', now, now, period)
+  expect wake(edit planner, now) == "a" and planner.size == 0
+}
+
+test "an undo is refused if the clock has no room for the whole of another window" {
+  last = Int.max_value()
+  (alarm, now) =
+    each((repeating('b', 0, 0, 1 << 62), (1 << 62) + 1), (repeating('b', 0, 10, last - 9), 11))
+
+  var planner = after_cancelling(alarm)
+  expect planner.undo_cancel(now) fails :window_passed
+}
