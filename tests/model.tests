@@ -4,14 +4,16 @@
 import random
 import wakeup { Action, Alarm, Handle, Limits, Planner, Refusal, Window }
 
-data Entry { id: Int, earliest: Int, latest: Int, period: Int? }
+data Entry { id: Int, chore: Int, earliest: Int, latest: Int, period: Int? }
 
-// An alarm's chore is its id, which is also where its handle is in `handles`.
+// An alarm's id is where its handle is in `handles`. Its chore is its first id, since an undo gives
+// it a new one.
 type Pair {
   planner: Planner<Int>,
   capacity: Int,
   entries: List<Entry> = [],
   handles: List<Handle> = [],
+  last_cancelled: Entry? = none,
   now: Int = 100,
   limits: Limits = Limits { lag: 0, shortest_sleep: 1, longest_sleep: Int.max_value() },
 }
@@ -24,6 +26,7 @@ type Period = Int where 0 <= it <= 16
 type Step =
   | add(Span, Span, Period?)
   | cancel(u16)
+  | undo_cancel
   | move(u16, Span, Span)
   | clear
   | set_limits(Period, Period, Period)
@@ -34,7 +37,7 @@ type Step =
   | set_clock_back(Period)
 
 fn Entry.alarm(self) -> Alarm<Int> {
-  Alarm { chore: @id, window: Window { earliest: @earliest, latest: @latest }, period: @period }
+  Alarm { chore: @chore, window: Window { earliest: @earliest, latest: @latest }, period: @period }
 }
 
 fn Entry.refusal(self, now: Int) -> Refusal? {
@@ -59,7 +62,33 @@ fn Pair.add(edit self, entry: Entry) {
 
 fn Pair.cancel(edit self, id: Int) {
   expect @planner.cancel(@handles[id]) == @entries.any(entry => entry.id == id)
-  @entries.retain(entry => entry.id != id)
+  if @entries.find_where(entry => entry.id == id) is some(at) {
+    @last_cancelled = @entries.remove(at)
+  }
+}
+
+fn Pair.undo_cancel(edit self) {
+  var entry = copy @last_cancelled else {
+    expect @planner.undo_cancel(@now) fails :nothing_to_undo
+    return
+  }
+
+  while entry.latest < @now and entry.period is some(period) {
+    entry.earliest += period
+    entry.latest += period
+  }
+
+  if entry.latest < @now {
+    expect @planner.undo_cancel(@now) fails :window_passed
+  } else if @entries.size == @capacity {
+    expect @planner.undo_cancel(@now) fails :full
+  } else {
+    handle = @planner.undo_cancel(@now)
+    expect not @handles.has(handle)
+    @entries.push(Entry { ..entry, id: @handles.size })
+    @handles.push(handle)
+    @last_cancelled = none
+  }
 }
 
 fn Pair.move(edit self, id: Int, earliest: Int, latest: Int) {
@@ -119,7 +148,7 @@ fn Pair.take_event(edit self) -> Int? {
     :missed(handle, alarm, count) => (handle, alarm, count)
   }
 
-  at = @entries.find_where(entry => entry.id == alarm.chore) else panic("that alarm was over")
+  at = @entries.find_where(entry => entry.chore == alarm.chore) else panic("that alarm was over")
   if @most_urgent() is some(urgent) and urgent.earliest <= @now {
     expect alarm.window == urgent.alarm().window
   }
@@ -155,18 +184,21 @@ fn Pair.apply(edit self, step: Step) {
     :add(delay, width, period) => {
       @add(Entry {
         id: @handles.size,
+        chore: @handles.size,
         earliest: @now + delay,
         latest: @now + delay + width,
         period,
       })
     }
     :cancel(pick) => if @picked(pick) is some(id) { @cancel(id) }
+    :undo_cancel => @undo_cancel()
     :move(pick, delay, width) => if @picked(pick) is some(id) {
       @move(id, @now + delay, @now + delay + width)
     }
     :clear => {
       @planner.clear()
       @entries.clear()
+      @last_cancelled = none
     }
     :set_limits(lag, shortest_sleep, longest_sleep) => {
       @set_limits(Limits { lag, shortest_sleep, longest_sleep })
@@ -217,6 +249,29 @@ test "it still agrees when the table is filled and cleared over and over" {
     for delay in 0..=capacity { pair.apply(:add(delay, 2, none)) }
     pair.expect_same_alarms()
     pair.apply(:clear)
+  }
+}
+
+// Generated lists of steps seldom let windows close, or fill the table, between a cancel and its
+// undo.
+test "it still agrees over a long run of cancels and undos in a small table" {
+  capacity = each(1, 2, 4)
+  var pair = Pair { planner: Planner<Int>.new(capacity), capacity }, rng = random.new(capacity)
+  for _ in 0..1000 {
+    pick = u16(rng.below(4))
+    pair.apply(match rng.below(20) {
+      0..=3 => :cancel(pick)
+      4..=8 => :undo_cancel
+      9..=11 => :wait(rng.below(17))
+      12 => :set_clock_back(rng.below(17))
+      13 => :wake_when_told
+      14 => :move(pick, rng.below(13), rng.below(6))
+      15 => :clear
+      16..=17 => :add(rng.below(13), rng.below(6), rng.below(17))
+      else => :add(rng.below(13), rng.below(13), none)
+    })
+
+    pair.expect_same_alarms()
   }
 }
 
