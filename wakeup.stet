@@ -111,6 +111,7 @@ pub unique type Planner<Chore: Plain> {
   claim every slot in @slots {
     if slot.alarm is some(alarm) { alarm.is_well_formed() }
   }
+  claim if @last_cancelled is some(alarm) { alarm.is_well_formed() }
   // The trees' keys are the ends of the slots' windows.
   claim every index, slot in @slots {
     match slot.alarm {
@@ -124,7 +125,7 @@ pub unique type Planner<Chore: Plain> {
 // to start over.
 pub fn Planner.new(capacity: Capacity) -> Planner<Chore> {
   claim never panics
-  claim result.size == 0 and result.capacity() == capacity
+  claim result.size == 0 and result.capacity() == capacity and result.last_cancelled is none
   claim result.limits == Limits { lag: 0, shortest_sleep: 1, longest_sleep: Int.max_value() }
   claim every slot in result.slots { slot.generation == 0 }
   claim every handle: Handle { result.get(handle) is none }
@@ -177,12 +178,9 @@ pub fn Planner.add(edit self, alarm: Alarm<Chore>, now: Tick) -> Handle fails Re
   claim succeeds == (is_possible and old @size < @capacity())
   claim (fails :full) == (is_possible and old @size == @capacity())
   claim if fails refusal { is_possible or alarm.is_first_fault(refusal, now) }
+  claim identical(@last_cancelled, old @last_cancelled)
   claim if succeeds {
-    identical(@get(result), some(alarm))
-      and @size == old @size + 1
-      and (old self).get(result) is none
-      and not (old self).has_expired(result)
-      and @differs_only_at(result, old self)
+    identical(@get(result), some(alarm)) and @has_gained(result, old self)
   } else {
     identical(self, old self)
   }
@@ -205,7 +203,10 @@ pub fn Planner.cancel(edit self, handle: Handle) -> Bool {
   claim terminates
   claim result == ((old self).get(handle) is not none)
   claim if result {
-    @has_expired(handle) and @size == old @size - 1 and @differs_only_at(handle, old self)
+    @has_expired(handle)
+      and @size == old @size - 1
+      and @differs_only_at(handle, old self)
+      and identical(@last_cancelled, (old self).get(handle))
   } else {
     identical(self, old self)
   }
@@ -219,6 +220,24 @@ pub fn Planner.cancel(edit self, handle: Handle) -> Bool {
 // Brings back the last alarm that was cancelled, under a new handle. If it repeats, it skips the
 // windows that have closed, and they're never reported. A refusal changes nothing.
 pub fn Planner.undo_cancel(edit self, now: Tick) -> Handle fails Refusal {
+  claim never allocates
+  claim never panics
+  claim terminates
+  claim (fails :nothing_to_undo) == (old @last_cancelled is none)
+  claim if old @last_cancelled is some(before) {
+    has_window = before.has_window_left(now)
+    (fails :window_passed) == (not has_window)
+      and (fails :full) == (has_window and old @size == @capacity())
+      and succeeds == (has_window and old @size < @capacity())
+      and if succeeds { @get(result) is some(after) and after.resumes(before, now) }
+  }
+
+  claim if succeeds {
+    @last_cancelled is none and @has_gained(result, old self)
+  } else {
+    identical(self, old self)
+  }
+
   cancelled = @last_cancelled else fail :nothing_to_undo
   alarm = cancelled.caught_up(now) else fail :window_passed
   handle = @add(alarm, now)
@@ -235,6 +254,7 @@ pub fn Planner.clear(edit self) {
   claim terminates
   claim @size == 0 and @capacity() == (old self).capacity() and @limits == old @limits
   claim every handle: Handle { @get(handle) is none }
+  claim @last_cancelled is none
 
   // Each alarm leaves its slot just as if it were cancelled, and an empty slot stays as it was.
   claim every i, slot in old @slots {
@@ -273,6 +293,7 @@ pub fn Planner.move(edit self, handle: Handle, window: Window, now: Tick) fails 
   }
 
   claim if succeeds { @differs_only_at(handle, old self) } else { identical(self, old self) }
+  claim identical(@last_cancelled, old @last_cancelled)
 
   alarm = @get(handle) else fail :stale_handle
   moved = Alarm { ..alarm, window }
@@ -348,6 +369,9 @@ pub fn Planner.next_event(edit self, now: Tick) -> Event<Chore>? {
     some(:missed(handle, alarm, count)) =>
       alarm.has_missed(count, now) and @has_used_up(handle, alarm, count, old self)
   }
+
+  // An alarm that ends here wasn't cancelled, so it can't be brought back.
+  claim identical(@last_cancelled, old @last_cancelled)
 
   // An alarm that has just fired isn't due again in the same wake-up.
   claim if result is some(:fired(handle, _)) and @get(handle) is some(next) {
@@ -532,6 +556,25 @@ spec fn Alarm.has_missed(self, count: Int, now: Int) -> Bool {
   count >= 1 and @window.latest + (count - 1) * period < now <= @window.latest + count * period
 }
 
+// The last of the alarm's windows that fits on the clock hasn't closed.
+spec fn Alarm.has_window_left(self, now: Int) -> Bool {
+  period = @period else return now <= @window.latest
+  period > 0 and now <= @window.latest + (Int.max_value() - @window.latest) / period * period
+}
+
+// This is the alarm `before`, at the first of its windows that hasn't closed.
+spec fn Alarm.resumes(self, before: Alarm<Chore>, now: Int) -> Bool {
+  if now <= before.window.latest { return identical(self, before) }
+
+  period = before.period else return false
+  shift = @window.latest - before.window.latest
+  identical(@chore, before.chore)
+    and @period == period
+    and @window.latest - period < now <= @window.latest
+    and @window.earliest == before.window.earliest + shift
+    and shift % period == 0
+}
+
 // The handle's slot has moved on to a later generation, so the handle refers to nothing.
 pub spec fn Planner.has_expired(self, handle: Handle) -> Bool {
   handle.index < @slots.size and handle.generation < @slots[handle.index].generation
@@ -604,6 +647,14 @@ spec fn Planner.differs_only_at(self, handle: Handle, before: Planner<Chore>) ->
     and every i, slot in before.slots {
       @slots[i].generation == slot.generation + Int(i == handle.index and @has_expired(handle))
     }
+}
+
+// The table has one more alarm, under a handle that was neither waiting nor expired.
+spec fn Planner.has_gained(self, handle: Handle, before: Planner<Chore>) -> Bool {
+  @size == before.size + 1
+    and before.get(handle) is none
+    and not before.has_expired(handle)
+    and @differs_only_at(handle, before)
 }
 
 // The alarm was waiting, and `count` of its windows are now behind it. It's over, unless it repeats
