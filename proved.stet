@@ -5,6 +5,7 @@ import ./wakeup { Alarm, Capacity, Event, Handle, Limits, Planner, Tick, Window 
 pub type Call =
   | add(Alarm<Int>, Tick)
   | cancel(Handle)
+  | undo_cancel(Tick)
   | move(Handle, Window, Tick)
   | next_event(Tick)
   | clear
@@ -18,6 +19,7 @@ pub fn make_call(edit planner: Planner<Int>, call: Call) -> Handle? {
   match call {
     :add(alarm, now) => _ = planner.add(alarm, now) catch _ { return none }
     :cancel(handle) => _ = planner.cancel(handle)
+    :undo_cancel(now) => _ = planner.undo_cancel(now) catch _ { return none }
     :move(handle, window, now) => planner.move(handle, window, now) catch _ {}
     :next_event(now) => match try planner.next_event(now) {
       :fired(handle, _) | :missed(handle, _, _) => return handle
@@ -34,6 +36,7 @@ pub type CallName =
   | add_once
   | add_repeating
   | cancel
+  | undo_cancel
   | clear
   | move
   | get
@@ -82,6 +85,7 @@ pub fn no_call_has_a_hidden_limit(
     :add_once => _ = planner.add(Alarm { chore, window }, now) catch _ { return }
     :add_repeating => _ = planner.add(Alarm { chore, window, period }, now) catch _ { return }
     :cancel => _ = planner.cancel(handle)
+    :undo_cancel => _ = planner.undo_cancel(now) catch _ { return }
     :clear => planner.clear()
     :move => planner.move(handle, window, now) catch _ {}
     :get => _ = planner.get(handle)
@@ -93,11 +97,12 @@ pub fn no_call_has_a_hidden_limit(
   }
 }
 
-// Clearing empties the table, and keeps its capacity. Any handle that `add` has given has then
-// expired, whatever calls came between.
+// Clearing empties the table, and keeps its capacity. Any handle that's been given has then
+// expired, whatever calls came between. This gets one by adding the alarm, or with none, by an
+// undo.
 pub fn clearing_expires_every_handle(
   edit planner: Planner<Int>,
-  alarm: Alarm<Int>,
+  alarm: Alarm<Int>?,
   now: Tick,
   calls: [Call],
 ) -> Handle {
@@ -108,7 +113,7 @@ pub fn clearing_expires_every_handle(
       and planner.next_wake() is none
   }
 
-  handle = planner.add(alarm, now)
+  handle = if alarm is some(added) { planner.add(added, now) } else { planner.undo_cancel(now) }
   for call in calls {
     invariant planner.get(handle) is not none or planner.has_expired(handle)
 
@@ -175,6 +180,7 @@ pub type PunctualWatch { planner: Planner<Int>, now: Tick }
 pub type Step =
   | add(Alarm<Int>)
   | cancel(Handle)
+  | undo_cancel
   | move(Handle, Window)
   | clear
   | set_limits(Limits)
@@ -197,6 +203,7 @@ pub fn PunctualWatch.apply(edit self, step: Step) -> Event<Int>? {
   match step {
     :add(alarm) => _ = @planner.add(alarm, @now) catch _ { return none }
     :cancel(handle) => _ = @planner.cancel(handle)
+    :undo_cancel => _ = @planner.undo_cancel(@now) catch _ { return none }
     :move(handle, window) => @planner.move(handle, window, @now) catch _ {}
     :clear => @planner.clear()
     :set_limits(limits) => @planner.set_limits(limits) catch _ {}
@@ -365,7 +372,8 @@ spec fn Step.changes(self, handle: Handle) -> Bool {
   match self {
     :cancel(named) | :move(named, _) => named == handle
     :clear => true
-    :add(_) | :set_limits(_) | :next_event | :sleep_until(_) | :do_as_told(_) => false
+    :add(_) | :undo_cancel | :set_limits(_) | :next_event | :sleep_until(_) | :do_as_told(_) =>
+      false
   }
 }
 

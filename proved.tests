@@ -53,3 +53,19 @@ test "slow hardware beats that rival too, apart from the sleeps that are cut sho
   _ = planner.add(Alarm { chore: 1, window: Window { earliest: 50, latest: 112 } }, 0)
   expect slow_hardware_wakes_no_more(edit planner, 0, 300, [3, 0, 99], [10, 50, 110, 210]) == wakes
 }
+
+test "clearing makes the handle that an undo gave stale too" {
+  var planner = Planner<Int>.new(1)
+  handle = planner.add(every_hundred, 0)
+  expect planner.cancel(handle)
+  stale = clearing_expires_every_handle(edit planner, none, 0, [])
+  expect stale != handle and planner.get(stale) is none
+}
+
+test "the punctual watch is stopped at the deadline of an alarm that it brought back" {
+  var watch = PunctualWatch.new(1, 0)
+  handle = watch.planner.add(every_hundred, 0)
+  steps: List<Step> = [:cancel(handle), :sleep_until(150), :undo_cancel, :sleep_until(999)]
+  for step in steps { _ = watch.apply(step) }
+  expect watch.now == 220
+}
