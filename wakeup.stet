@@ -580,6 +580,9 @@ pub spec fn Planner.has_expired(self, handle: Handle) -> Bool {
   handle.index < @slots.size and handle.generation < @slots[handle.index].generation
 }
 
+// The alarm that an undo would try to bring back.
+pub spec fn Planner.remembered(self) -> Alarm<Chore>? { @last_cancelled }
+
 pub spec fn Planner.has_deadline_at(self, time: Int) -> Bool {
   any handle: Handle { @get(handle) is some(alarm) and alarm.window.latest == time }
 }
