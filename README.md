@@ -58,7 +58,8 @@ opens, and stays awake for it:
 | `add(alarm, now)` | Returns the alarm's handle, or fails with a `Refusal` such as `:full`. |
 | `move(handle, window, now)` | Gives an alarm a new window, or fails with a `Refusal` such as `:stale_handle`. |
 | `cancel(handle)` | Removes an alarm. Returns false if it had already gone. |
-| `clear()` | Removes every alarm, to start over. |
+| `undo_cancel(now)` | Brings back the last alarm that was cancelled, and returns its new handle, or fails with a `Refusal` such as `:nothing_to_undo`. |
+| `clear()` | Removes every alarm, and forgets the last cancel, to start over. |
 | `set_limits(limits)` | Says what the hardware can do, or fails with a `Refusal` such as `:zero_sleep`. |
 | `next_action(now)` | Says what to do next, and changes nothing. Ask again after doing it, and after any change. |
 | `next_wake()` | Returns the soonest deadline, whatever the limits are, or none if there are no alarms. |
@@ -91,9 +92,29 @@ opens, and stays awake for it:
   may cancel or move an unrelated alarm. So don't start over with `Planner.new`, which also
   allocates.
 
-`next_action` and `next_wake` take constant time. Adding, moving, cancelling and firing each update
-two tournament trees, in time that's logarithmic in the capacity. `clear` looks at every slot, and
-does the work of a `cancel` for each alarm.
+`next_action` and `next_wake` take constant time. Adding, moving, cancelling, undoing and firing
+each update two tournament trees, in time that's logarithmic in the capacity. `clear` looks at every
+slot, and does the work of a `cancel` for each alarm.
+
+## Undoing a cancel
+
+The planner remembers the last alarm that was cancelled, however long ago, until it's brought back,
+another is cancelled or you clear the table. It takes no slot, and doesn't wake the watch. A cancel
+that returns false doesn't count, and nor does an alarm that ends by firing or being missed. **Every
+other cancel counts,** so one that firmware makes for a chore of its own replaces the wearer's.
+
+`undo_cancel(now)` brings the alarm back with its chore, its period and the window that it was
+waiting for, which may already be open. Keep the handle that it returns, since the old one stays
+stale. If that window has closed, a repeating alarm comes back at the first of its windows that
+hasn't, on its old rhythm. Those that it skips are never reported, and skipping more takes no longer.
+
+An undo is refused for the first of these reasons that applies. That changes nothing, so you can try
+again when there's room.
+
+1. `:nothing_to_undo`, if no alarm is remembered.
+2. `:window_passed`, if the alarm has no window left, because it doesn't repeat or the clock has no
+   room for one.
+3. `:full`, if the table is.
 
 ## Hardware that's slow to wake
 
@@ -165,16 +186,20 @@ Proved of each call, for every capacity and any time, even one that's earlier th
   windows as the report says.
 - No window is reported twice. After an event, a one-off alarm is gone, and a repeating one has gone
   on to its next window, or ended if the clock has no room for that.
-- Adding, moving, cancelling or firing one alarm leaves all the others as they were. A refusal
-  changes nothing, and gives the first reason that applies.
+- Adding, moving, cancelling, bringing back or firing one alarm leaves all the others as they were.
+  A refusal changes nothing, and gives the first reason that applies.
 - A valid alarm is accepted exactly when the table has room, whatever the limits are.
+- A cancel that finds its alarm remembers it as it was. An undo that succeeds forgets it, as does
+  `clear`, and no other call changes what's remembered.
+- An undo is refused only for its three reasons. Otherwise the alarm comes back with its chore and
+  its period, at the first of its windows that hasn't closed, under a handle that's new.
 - `set_limits` accepts all limits but those two kinds, and changes nothing else. No other call
   changes the limits.
 - `clear` leaves no alarm in the table, and keeps its capacity. So by the rules above, no earlier
   alarm is reported or wakes the watch, and every slot can be used again.
-- `add`, `move`, `cancel`, `clear`, `get`, `set_limits`, `next_action`, `next_wake` and `next_event`
-  always finish. They and `new` never panic, unless one slot is used 2^63 times. That panics rather
-  than revive a handle.
+- `add`, `move`, `cancel`, `undo_cancel`, `clear`, `get`, `set_limits`, `next_action`, `next_wake`
+  and `next_event` always finish. They and `new` never panic, unless one slot is used 2^63 times.
+  That panics rather than revive a handle.
 - A window may be as wide and as far ahead, a period as long, and the hardware's limits as large, as
   the clock allows. No call or type has a narrower limit than this page gives. That's proved from a
   caller's side, in proved.stet.
@@ -184,15 +209,15 @@ Proved of a series of calls, of any length (proved.stet):
 - **Each alarm fires exactly once.** Suppose that you do as `next_action` says and never wake more
   than the lag after your timer, or that your clock never passes `next_wake`, whether you're asleep
   or busy. Then no alarm is missed, and one that you don't cancel, move or clear fires once in each
-  of its windows, however narrow. A moved one does so from its new window. That holds even if you
-  wake early, change the limits or other alarms, or set the clock back, and for alarms that you add
-  after starting over.
+  of its windows, however narrow. One that's moved or brought back does so from its new window. That
+  holds even if you wake early, change the limits or other alarms, or set the clock back, and for
+  alarms that you add after starting over.
 - **The events at one time end.** If you don't change the table, there are at most twice as many as
   there are alarms, and `next_wake` is then in the future, or none.
 - **The wake-ups are the fewest possible.** Take the alarms in the table, repeating or not, and
   their windows that close by any given time. Waking at `next_wake` serves them all, and no other
   plan does so in fewer wake-ups. This doesn't cover waking early, or alarms that are added, moved,
-  cancelled or cleared along the way.
+  cancelled, brought back or cleared along the way.
 - **Slow hardware takes no more.** Doing as `next_action` says serves those same windows, however
   late each wake-up is within the lag. It wakes no more often than any plan for instant hardware,
   apart from sleeps that the longest sleep cuts short. This has the same exceptions, starts with no
@@ -200,22 +225,28 @@ Proved of a series of calls, of any length (proved.stet):
 - **A stale handle is harmless.** The handle of an alarm that's over, cancelled or cleared can't
   cancel or move anything, and no event names it, whatever calls come between.
 - **Starting over makes every earlier handle stale,** however often you fill and clear the table.
+- **One cancel brings back one alarm at most,** and none once the table has been cleared.
+- **No window that has fired, or been reported missed, comes back.** However often an alarm is
+  cancelled and brought back, each of its events is about a later window than all that were
+  reported before, even if the clock goes back. Moving the alarm starts that afresh.
 
 Where the proofs stop:
 
-- They're for chores of `Int`, and those about one call, other than `clear`, also for the demo's
-  type. The planner never looks inside a chore.
+- They're for chores of `Int`, and those about one call, other than `clear` and `undo_cancel`, also
+  for the demo's type. The planner never looks inside a chore.
 - They take "the alarms in the table" to be what `get` returns, and don't cover a handle from
   another planner.
 - "Inside its window" is about the `now` that you pass. Your own loop, timer and clock aren't
   covered, and nor is how long a call or a chore takes. Staying awake has to end on the tick.
 
-Checked by the compiler: those nine calls never allocate, as they're built in this project. To
+Checked by the compiler: those ten calls never allocate, as they're built in this project. To
 check that in your firmware, put `claim never allocates` on the function that calls them. No program
 can copy a planner (test/copy.sh).
 
-Only tested: the text of each refusal (wakeup.tests), and the demo and its figures (test/year.sh).
-Other tests back up the proofs, in case a claim says the wrong thing:
+Only tested: the text of each refusal (wakeup.tests), the demo and its figures (test/year.sh), and
+that an undo is quick however long ago the cancel was (test/largest_undo.stet, which brings back
+65,536 alarms 2^62 windows later). Other tests back up the proofs, in case a claim says the wrong
+thing:
 
 - tests/model.tests compares every call with a plain list, on a clock that can go back.
 - tests/fewest.tests compares the wake-ups with a search of every plan, for all 65,780 choices of up
