@@ -50,4 +50,5 @@
   windows, and those that have fired don't fire again.
 - A window that I move an alarm to is a new one, even if the alarm has already fired at those times.
   So an undo brings it back like any other.
-- If I cancel an alarm that's overdue, before its miss is reported, an undo doesn't report it either.
+- If I cancel an alarm that's overdue, before its miss is reported, that miss is never reported,
+  even after an undo.

@@ -106,7 +106,8 @@ other cancel counts,** so one that firmware makes for a chore of its own replace
 `undo_cancel(now)` brings the alarm back with its chore, its period and the window that it was
 waiting for, which may already be open. Keep the handle that it returns, since the old one stays
 stale. If that window has closed, a repeating alarm comes back at the first of its windows that
-hasn't, on its old rhythm. Those that it skips are never reported, and skipping more takes no longer.
+hasn't, on its old rhythm. Those that it skips are never reported, and skipping more takes no
+longer.
 
 An undo is refused for the first of these reasons that applies. That changes nothing, so you can try
 again when there's room.
