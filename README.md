@@ -142,8 +142,10 @@ opened, the next event is about it. `next_action` gives the first of these that 
    whichever is sooner. The timer is a time on the clock, and not a length.
 
 No alarm is refused because of the limits. **One that repeats faster than the watch can sleep keeps
-it awake,** and so drains the battery. A period leaves time to sleep if each window opens at least
-the lag plus the shortest sleep after the last one closes.
+it awake,** and so drains the battery. An alarm on its own leaves time to sleep if each window opens
+at least the lag plus the shortest sleep after the last one closes. **Several alarms can keep the
+watch awake between them,** however wide their windows are, for as long as another window always
+opens within the lag.
 
 ## A simulated year
 
@@ -179,28 +181,29 @@ Proved of each call, for every capacity and any time, even one that's earlier th
 
 - `next_wake` is the soonest deadline, and is none only if the table is empty.
 - `next_action` follows the five rules above.
-- Every timer is within the limits, and at least the lag before every deadline. A wait to stay awake
-  for ends after now, passes no deadline, and is less than the lag plus the shortest sleep.
+- Every timer is within the limits, and at least the lag before every deadline.
+- When you're told to stay awake, the wait ends after now, passes no deadline, and is less than the
+  lag plus the shortest sleep.
 - `next_event` returns none only if no window has opened. If the most urgent alarm has opened, it
   comes first. Alarms that are at or past their deadlines come before those that could wait.
 - An alarm that fires is inside its window. One that's reported missed has missed exactly as many
   windows as the report says.
-- No window is reported twice. After an event, a one-off alarm is gone, and a repeating one has gone
-  on to its next window, or ended if the clock has no room for that.
+- No window is reported twice, unless you move the alarm back to it. After an event, a one-off alarm
+  is gone. A repeating one goes on to its next window, or ends if the clock has no room for that.
 - Adding, moving, cancelling, bringing back or firing one alarm leaves all the others as they were.
-  A refusal changes nothing, and gives the first reason that applies.
+- A refusal changes nothing, and gives the first reason that applies. NOTES.md has the order for
+  `add` and `move`.
 - A valid alarm is accepted exactly when the table has room, whatever the limits are.
 - A cancel that finds its alarm remembers it as it was. An undo that succeeds forgets it, as does
   `clear`, and no other call changes what's remembered.
 - An undo is refused only for its three reasons. Otherwise the alarm comes back with its chore and
   its period, at the first of its windows that hasn't closed, under a handle that's new.
-- `set_limits` accepts all limits but those two kinds, and changes nothing else. No other call
-  changes the limits.
+- `set_limits` refuses only a shortest sleep of 0, or a longest that's less than the shortest. It
+  changes nothing but the limits, and no other call changes them.
 - `clear` leaves no alarm in the table, and keeps its capacity. So by the rules above, no earlier
   alarm is reported or wakes the watch, and every slot can be used again.
-- `add`, `move`, `cancel`, `undo_cancel`, `clear`, `get`, `set_limits`, `next_action`, `next_wake`
-  and `next_event` always finish. They and `new` never panic, unless one slot is used 2^63 times.
-  That panics rather than revive a handle.
+- Every call after setup finishes. No call panics on arguments that are in range, unless one slot is
+  used 2^63 times. Then it panics rather than revive a handle.
 - A window may be as wide and as far ahead, a period as long, and the hardware's limits as large, as
   the clock allows. No call or type has a narrower limit than this page gives. That's proved from a
   caller's side, in proved.stet.
@@ -213,16 +216,15 @@ Proved of a series of calls, of any length (proved.stet):
   of its windows, however narrow. One that's moved or brought back does so from its new window. That
   holds even if you wake early, change the limits or other alarms, or set the clock back, and for
   alarms that you add after starting over.
-- **The events at one time end.** If you don't change the table, there are at most twice as many as
-  there are alarms, and `next_wake` is then in the future, or none.
+- **The events run out.** Keep calling `next_event` with the same `now`, and change nothing else. It
+  gives at most twice as many events as there are alarms. `next_wake` is then in the future, or
+  none.
 - **The wake-ups are the fewest possible.** Take the alarms in the table, repeating or not, and
   their windows that close by any given time. Waking at `next_wake` serves them all, and no other
-  plan does so in fewer wake-ups. This doesn't cover waking early, or alarms that are added, moved,
-  cancelled, brought back or cleared along the way.
+  plan does so in fewer wake-ups.
 - **Slow hardware takes no more.** Doing as `next_action` says serves those same windows, however
   late each wake-up is within the lag. It wakes no more often than any plan for instant hardware,
-  apart from sleeps that the longest sleep cuts short. This has the same exceptions, starts with no
-  alarm overdue, and keeps the same limits throughout.
+  apart from sleeps that the longest sleep cuts short.
 - **A stale handle is harmless.** The handle of an alarm that's over, cancelled or cleared can't
   cancel or move anything, and no event names it, whatever calls come between.
 - **Starting over makes every earlier handle stale,** however often you fill and clear the table.
@@ -233,14 +235,19 @@ Proved of a series of calls, of any length (proved.stet):
 
 Where the proofs stop:
 
-- They're for chores of `Int`, and those about one call, other than `clear` and `undo_cancel`, also
-  for the demo's type. The planner never looks inside a chore.
+- **Nothing limits the total time awake.** Each wait is short, but one can follow another for ever,
+  so few wake-ups needn't mean much sleep.
+- The two rules on the number of wake-ups assume that no alarm starts out past its deadline, that
+  nothing wakes you before your timer, and that you don't change the alarms or the limits meanwhile.
+- The proofs are for chores of `Int`, though the planner never looks inside a chore.
 - They take "the alarms in the table" to be what `get` returns, and don't cover a handle from
   another planner.
+- They take calls and chores to be instant, and staying awake to end on the very tick. A slow chore,
+  or a wait that overruns, can still make an alarm `:missed`.
 - "Inside its window" is about the `now` that you pass. Your own loop, timer and clock aren't
-  covered, and nor is how long a call or a chore takes. Staying awake has to end on the tick.
+  covered.
 
-Checked by the compiler: those ten calls never allocate, as they're built in this project. To
+Checked by the compiler: no call but `new` allocates, as the calls are built in this project. To
 check that in your firmware, put `claim never allocates` on the function that calls them. No program
 can copy a planner (test/copy.sh).
 
