@@ -1,7 +1,7 @@
 #!/bin/sh
-# Builds the demo, and checks that its whole year takes seconds at most and loses no chore.
+# Releases the demo, and checks that its whole year takes seconds at most and loses no chore.
 set -e
-stet build demo/main.stet -o tmp/year
+stet release demo/main.stet -o tmp/year
 timeout 10 tmp/year >tmp/year.txt
 
 # The chores' counts follow from their periods, and from 8 reminders a day less the 335 called off.
