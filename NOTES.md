@@ -37,6 +37,8 @@
     when there's room.
 16. The alarm that's remembered for an undo takes no slot, and doesn't wake the watch. An undo takes
     no longer for a cancel that was long ago.
+17. The package never stops my firmware from being released, whichever calls I make and whatever my
+    chores are.
 
 ## Other rules
 - No order is promised between alarms with the same window, or among the open ones while the most

@@ -239,7 +239,10 @@ Where the proofs stop:
   so few wake-ups needn't mean much sleep.
 - The two rules on the number of wake-ups assume that no alarm starts out past its deadline, that
   nothing wakes you before your timer, and that you don't change the alarms or the limits meanwhile.
-- The proofs are for chores of `Int`, though the planner never looks inside a chore.
+- The proofs are for chores of `Int`, though the planner never looks inside a chore. Your release
+  doesn't have to repeat them, so `stet add` counts the guards that they cover as unproved.
+- Firmware that says `must not panic` can't call `next_event`, `cancel` or `clear`, because of the
+  panic after 2^63 uses of a slot. `must only panic explicitly` is fine.
 - They take "the alarms in the table" to be what `get` returns, and don't cover a handle from
   another planner.
 - They take calls and chores to be instant, and staying awake to end on the very tick. A slow chore,
@@ -251,8 +254,9 @@ Checked by the compiler: no call but `new` allocates, as the calls are built in 
 check that in your firmware, put `claim never allocates` on the function that calls them. No program
 can copy a planner (test/copy.sh).
 
-Only tested: the text of each refusal (wakeup.tests), the demo and its figures (test/year.sh), and
-that an undo is quick however long ago the cancel was (test/largest_undo.stet, which brings back
+Only tested: the text of each refusal (wakeup.tests), the demo and its figures (test/year.sh), that
+firmware can be released, with each call, five kinds of chore or a wrapper for C (test/release.sh),
+and that an undo is quick however long ago the cancel was (test/largest_undo.stet, which brings back
 65,536 alarms 2^62 windows later). Other tests back up the proofs, in case a claim says the wrong
 thing:
 

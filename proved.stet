@@ -1,5 +1,9 @@
 // Laws about several calls. This file is only here for its proofs, and users can't import it.
 
+// This covers wakeup.stet and tournament.stet too. In either of those, it would make each release
+// of firmware prove their guards again, and fail if it couldn't.
+must only panic explicitly
+
 import ./wakeup { Alarm, Capacity, Event, Handle, Limits, Planner, Tick, Window }
 
 pub type Call =

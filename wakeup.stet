@@ -5,8 +5,6 @@
 
 pub module
 
-must only panic explicitly
-
 import ./tournament { Tournament }
 
 // A reading of the caller's clock, in any unit. The clock mustn't wrap around.
@@ -508,7 +506,9 @@ fn Planner.release(edit self, index: u16) {
 // A slot that's used 2^63 times has to panic, since wrapping around would revive old handles. This
 // is a function so that the claims can allow that panic, no sooner, and no other.
 fn out_of_generations(generation: Int) -> never {
-  proved require generation == Int.max_value()
+  // `claim never panics` proves this. If it were a `proved require`, firmware's release would only
+  // assume it, and couldn't prove a guard from the planner's claims.
+  require generation == Int.max_value()
 
   panic("a slot has run out of generations")
 }
