@@ -421,6 +421,47 @@ test "it goes back to sleep if the window opens a tick later" {
   expect planner.next_action(17) == :sleep_with_timer(37)
 }
 
+test "it stays awake only for a window that opens by the kept deadline" {
+  var planner =
+    slow_planner([once('a', 10, 20), once('b', 20, 40), once('c', 12, 45), once('d', 22, 50)])
+  expect_to_fire(edit planner, 17, 'a')
+  expect_to_fire(edit planner, 17, 'c')
+  expect planner.next_action(17) == :stay_awake_until(20)
+  expect_to_fire(edit planner, 20, 'b')
+  expect planner.next_action(20) == :sleep_with_timer(47)
+}
+
+test "a new planner has no kept deadline" {
+  expect slow_planner([once('b', 20, 40)]).next_action(17) == :sleep_with_timer(37)
+}
+
+test "a deadline isn't kept if its alarm fires more than the lag before it" {
+  var planner = slow_planner([once('a', 10, 20), once('b', 18, 40)])
+  expect_to_fire(edit planner, 16, 'a')
+  expect planner.next_action(each(16, 17)) == :sleep_with_timer(37)
+}
+
+test "a window that opens within the lag, but after the kept deadline, isn't waited for" {
+  var planner = slow_planner([once('a', 10, 20), once('b', 21, 40)])
+  expect_to_fire(edit planner, 19, 'a')
+  expect planner.next_action(19) == :sleep_with_timer(37)
+}
+
+test "clearing the table forgets the kept deadline" {
+  var planner = slow_planner([once('a', 10, 20)])
+  expect_to_fire(edit planner, 17, 'a')
+  planner.clear()
+  _ = planner.add(once('b', 20, 40), 17)
+  expect planner.next_action(17) == :sleep_with_timer(37)
+}
+
+test "a kept deadline that's more than the lag from now doesn't apply" {
+  var planner = slow_planner([once('a', 990, 1000)])
+  expect_to_fire(edit planner, 1000, 'a')
+  _ = planner.add(once('b', 12, 40), 10)
+  expect planner.next_action(10) == :sleep_with_timer(37)
+}
+
 test "an open alarm waits for an urgent one that's too near to sleep for" {
   var planner = slow_planner([once('a', 100, 100), once('b', 50, 200)])
   expect planner.next_action(0) == :sleep_with_timer(97)
