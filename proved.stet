@@ -420,6 +420,69 @@ pub fn slow_hardware_wakes_no_more(
   wakes
 }
 
+pub type Change = add(Alarm<Int>) | cancel(Handle) | undo_cancel | move(Handle, Window) | clear
+
+// Returns the window that the change gave to an alarm, if it gave one.
+fn make_change(edit planner: Planner<Int>, change: Change, now: Tick) -> Window? {
+  match change {
+    :add(alarm) => {
+      _ = planner.add(alarm, now) catch _ { return none }
+      return alarm.window
+    }
+    :cancel(handle) => _ = planner.cancel(handle)
+    :undo_cancel => {
+      handle = planner.undo_cancel(now) catch _ { return none }
+      return planner.get(handle)?.window
+    }
+    :move(handle, window) => {
+      planner.move(handle, window, now) catch _ { return none }
+      return window
+    }
+    :clear => planner.clear()
+  }
+
+  none
+}
+
+// What firmware may do when it keeps its limits, and its clock only goes forward.
+pub type Turn =
+  | change(Change)
+  // If it's told to wait, it waits at most this many ticks, since a button may come first.
+  | do_as_told(Tick)
+
+// Follows a watch from any time until it's told to sleep, and returns how long it waited. Every
+// window closes at least the lag plus the shortest sleep after it opens, so this stops if an alarm
+// is given one that's narrower, or that has already opened.
+pub fn waits_between_sleeps(edit planner: Planner<Int>, start: Tick, turns: [Turn]) -> Int {
+  proved require has_wide_windows(planner, planner.limits.lag + planner.limits.shortest_sleep)
+  claim result <= (old planner).limits.lag
+
+  limits = planner.limits
+  var now = start, waited = 0
+  for turn in turns {
+    invariant planner.limits == limits and waited <= limits.lag
+    invariant has_wide_windows(planner, limits.lag + limits.shortest_sleep)
+
+    match turn {
+      :change(change) => if make_change(edit planner, change, now) is some(window) {
+        width = window.latest - window.earliest
+        if window.earliest < now or width - limits.lag < limits.shortest_sleep { break }
+      }
+      :do_as_told(ticks) => match planner.next_action(now) {
+        :sleep | :sleep_with_timer(_) => break
+        :stay_awake_until(time) => {
+          wait = min(ticks, time - now)
+          waited += wait
+          now += wait
+        }
+        :take_event => _ = planner.next_event(now)
+      }
+    }
+  }
+
+  waited
+}
+
 // Once an alarm has fired, its window n is the one that was n + 1.
 proof fn serves_the_rest(plan: [Tick], alarm: Alarm<Int>, rest: Alarm<Int>?, until: Int) {
   require serves(plan, alarm, until)
@@ -448,6 +511,13 @@ spec fn serves(plan: [Tick], alarm: Alarm<Int>, until: Int) -> Bool {
 spec fn serves_window(plan: [Tick], alarm: Alarm<Int>, n: Int, until: Int) -> Bool {
   if has_window(alarm, n) and deadline(alarm, n) <= until {
     any time in plan { opening(alarm, n) <= time <= deadline(alarm, n) }
+  }
+}
+
+// Every waiting alarm's window closes at least this long after it opens.
+spec fn has_wide_windows(planner: Planner<Int>, width: Int) -> Bool {
+  every handle: Handle {
+    if planner.get(handle) is some(alarm) { alarm.window.earliest + width <= alarm.window.latest }
   }
 }
 

@@ -102,3 +102,18 @@ test "an alarm is followed through two undos, on a clock that goes back" {
   // It fires at 15, misses two windows, and fires at 315.
   expect no_reported_window_comes_back(edit planner, first, calls) == 3
 }
+
+test "a watch waits for its whole lag, in parts, and for alarms that it adds and brings back" {
+  var planner = Planner<Int>.new(3)
+  planner.set_limits(Limits { lag: 3, shortest_sleep: 2, longest_sleep: 1000 })
+  _ = planner.add(every_hundred, 0)
+  handle = planner.add(Alarm { chore: 1, window: Window { earliest: 20, latest: 25 } }, 0)
+  var turns: List<Turn> = [
+    :change(:cancel(handle)),
+    :change(:add(Alarm { chore: 2, window: Window { earliest: 19, latest: 24 } })),
+    :change(:undo_cancel),
+  ]
+
+  turns.grow_by(9, :do_as_told(1))
+  expect waits_between_sleeps(edit planner, 17, turns) == 3 and planner.size == 1
+}

@@ -4,8 +4,9 @@ import wakeup { Alarm, Limits, Planner, Window }
 
 data Day {
   sleeps: Int = 0,
-  // How many ticks the watch was told to stay awake for.
+  // How many ticks the watch was told to stay awake for, in all and at most between two sleeps.
   awake: Int = 0,
+  longest_awake: Int = 0,
   // What it did, as in "0:a timer:45 45:b until:50".
   log: List<Text> = [],
 }
@@ -13,7 +14,7 @@ data Day {
 // Does as it's told before `end`, waking exactly on its timer, and expects to miss nothing. With
 // `retry`, each alarm that fires is added again, with that window counted from then.
 fn live(alarms: [Alarm<Char>], limits: Limits, end: Int, retry: Window? = none) -> Day {
-  var planner = Planner<Char>.new(8), day = Day {}, now = 0
+  var planner = Planner<Char>.new(8), day = Day {}, now = 0, woke_at = 0
   planner.set_limits(limits)
   for alarm in alarms { _ = planner.add(alarm, 0) }
   while now < end {
@@ -23,10 +24,12 @@ fn live(alarms: [Alarm<Char>], limits: Limits, end: Int, retry: Window? = none) 
         day.log.push("timer:{timer}")
         day.sleeps += 1
         now = timer
+        woke_at = timer
       }
       :stay_awake_until(time) => {
         day.log.push("until:{time}")
         day.awake += time - now
+        day.longest_awake = max(day.longest_awake, time - woke_at)
         now = time
       }
       :take_event => {
@@ -69,4 +72,26 @@ test "two chores that keep retrying never keep it awake" {
   day = live(alarms, lag_of_ten, 86_400, retry: Window { earliest: 11, latest: 1011 })
   expect day.sleeps == 87 and day.awake == 0
   expect day.log[..5].join(" ") == "0:a timer:995 995:b 995:a timer:1996"
+}
+
+type Few = Int where 0 <= it <= 12
+
+// The window is `spare` ticks wider than it has to be, and the next opens `gap + 1` after it
+// closes.
+data Request { start: Few, spare: Few, gap: Few }
+type Requests = List<Request> where it.size <= 8
+
+test "with wide windows, the waits between two sleeps add up to the lag at most" (
+  requests: Requests,
+  lag: Few,
+  spare_sleep: Few,
+) {
+  limits = Limits { lag, shortest_sleep: 1 + spare_sleep, longest_sleep: 20 }
+  alarms = requests.map(request => {
+    width = lag + limits.shortest_sleep + request.spare
+    window = Window { earliest: request.start, latest: request.start + width }
+    Alarm { chore: 'a', window, period: width + 1 + request.gap }
+  })
+
+  expect live(alarms, limits, 300).longest_awake <= lag
 }
