@@ -39,6 +39,9 @@
     no longer for a cancel that was long ago.
 17. The package never stops my firmware from being released, whichever calls I make and whatever my
     chores are.
+18. Suppose that every window closes at least the lag plus the shortest sleep after it opens. If I
+    do as I'm told, keep my limits and give no alarm a window that's already open, my waits between
+    one sleep and the next add up to the lag at most.
 
 ## Other rules
 - No order is promised between alarms with the same window, or among the open ones while the most

@@ -59,7 +59,7 @@ opens, and stays awake for it:
 | `move(handle, window, now)` | Gives an alarm a new window, or fails with a `Refusal` such as `:stale_handle`. |
 | `cancel(handle)` | Removes an alarm. Returns false if it had already gone. |
 | `undo_cancel(now)` | Brings back the last alarm that was cancelled, and returns its new handle, or fails with a `Refusal` such as `:nothing_to_undo`. |
-| `clear()` | Removes every alarm, and forgets the last cancel, to start over. |
+| `clear()` | Removes every alarm, and forgets the last cancel and the kept deadline, to start over. |
 | `set_limits(limits)` | Says what the hardware can do, or fails with a `Refusal` such as `:zero_sleep`. |
 | `next_action(now)` | Says what to do next, and changes nothing. Ask again after doing it, and after any change. |
 | `next_wake()` | Returns the soonest deadline, whatever the limits are, or none if there are no alarms. |
@@ -130,22 +130,32 @@ for a cold watch. That leaves the alarms alone, and `clear` keeps the limits. A 
 is refused as `:zero_sleep`, and a longest that's less than the shortest as `:backward_sleeps`.
 
 The **most urgent** alarm has the soonest deadline, and of several, opens first. Whenever it has
-opened, the next event is about it. `next_action` gives the first of these that applies:
+opened, the next event is about it.
+
+When an alarm fires at most the lag before its deadline, or on it, that becomes the **kept
+deadline**, in place of any other. It's the one that the watch may have woken for. A new planner has
+none, `clear` forgets it, and nothing else changes it.
+
+`next_action` gives the first of these that applies:
 
 1. `:sleep`, with no timer, if the table is empty.
 2. `:stay_awake_until` the most urgent alarm opens, if it hasn't yet, and its deadline is less than
    the lag plus the shortest sleep from now. Other open alarms wait.
 3. `:take_event`, if any window has opened, even one that has since closed. Call `next_event` once,
    with the same `now`.
-4. `:stay_awake_until` the next window opens, if that's at most the lag from now.
+4. `:stay_awake_until` the next window opens, if that's no later than the kept deadline, and the
+   kept deadline is at most the lag from now. With no kept deadline, this doesn't apply.
 5. `:sleep_with_timer`, at the soonest deadline less the lag, or at now plus the longest sleep,
    whichever is sooner. The timer is a time on the clock, and not a length.
 
-No alarm is refused because of the limits. **One that repeats faster than the watch can sleep keeps
-it awake,** and so drains the battery. An alarm on its own leaves time to sleep if each window opens
-at least the lag plus the shortest sleep after the last one closes. **Several alarms can keep the
-watch awake between them,** however wide their windows are, for as long as another window always
-opens within the lag.
+**To be sure of sleeping, have every window close at least the lag plus the shortest sleep after it
+opens.** Your waits between one sleep and the next then add up to the lag at most, so long as you do
+as you're told, keep your limits and give no alarm a window that's already open.
+
+**Narrower windows can keep the watch awake for good,** and so drain the battery, since no alarm is
+refused because of the limits. With a lag of 10, one-tick windows that come every 10 ticks do that,
+whether they belong to one alarm or to several. An alarm on its own leaves time to sleep if each
+window opens at least the lag plus the shortest sleep after the last one closes.
 
 ## A simulated year
 
@@ -180,7 +190,7 @@ Proved of each call, for every capacity and any time, even one that's earlier th
 (wakeup.stet):
 
 - `next_wake` is the soonest deadline, and is none only if the table is empty.
-- `next_action` follows the five rules above.
+- `next_action` follows the five rules above, and the kept deadline changes just as it says there.
 - Every timer is within the limits, and at least the lag before every deadline.
 - When you're told to stay awake, the wait ends after now, passes no deadline, and is less than the
   lag plus the shortest sleep.
@@ -225,6 +235,10 @@ Proved of a series of calls, of any length (proved.stet):
 - **Slow hardware takes no more.** Doing as `next_action` says serves those same windows, however
   late each wake-up is within the lag. It wakes no more often than any plan for instant hardware,
   apart from sleeps that the longest sleep cuts short.
+- **Wide windows let the watch sleep.** Suppose that every window closes at least the lag plus the
+  shortest sleep after it opens, and that you do as you're told and keep your limits. Then your
+  waits between one sleep and the next add up to the lag at most, however early or late you woke.
+  You may add, move, cancel, undo or clear meanwhile, but give no alarm a window that's already open.
 - **A stale handle is harmless.** The handle of an alarm that's over, cancelled or cleared can't
   cancel or move anything, and no event names it, whatever calls come between.
 - **Starting over makes every earlier handle stale,** however often you fill and clear the table.
@@ -235,8 +249,8 @@ Proved of a series of calls, of any length (proved.stet):
 
 Where the proofs stop:
 
-- **Nothing limits the total time awake.** Each wait is short, but one can follow another for ever,
-  so few wake-ups needn't mean much sleep.
+- **With narrow windows, nothing limits the total time awake.** Each wait is short, but one can
+  follow another for ever, so few wake-ups needn't mean much sleep.
 - The two rules on the number of wake-ups assume that no alarm starts out past its deadline, that
   nothing wakes you before your timer, and that you don't change the alarms or the limits meanwhile.
 - The proofs are for chores of `Int`, though the planner never looks inside a chore. Your release
@@ -265,6 +279,7 @@ thing:
   to five windows on six ticks, and for generated cases with repeats, moves and cancellations. It
   does so for slow hardware too, with any three windows on eight ticks, and with generated limits,
   delays and early wake-ups.
+- tests/awake.tests adds up the waits, for a day of repeats or retries and for generated alarms.
 - test/largest.stet fills 65,536 slots, and checks that each alarm fires once, in the fewest
   wake-ups, and in no more on slow hardware. test/largest_clear.stet clears that many, and tries
   every old handle on the new alarms.

@@ -391,6 +391,12 @@ pub fn slow_hardware_wakes_no_more(
     invariant planner.limits == limits and planner.has_nothing_overdue(now)
     invariant serves_all(rival, planner, until)
     invariant previous <= now + limits.lag and wakes <= rival.count(time => time <= previous)
+    invariant planner.has_nothing_overdue(previous)
+
+    // Until that deadline, its alarm has yet to fire, or the watch has kept one that's no sooner.
+    invariant previous <= now
+      or planner.has_deadline_at(previous)
+      or (planner.kept() is some(kept) and previous <= kept <= now + limits.lag)
     decreases (until - now, planner.most_events_left(now))
 
     match planner.next_action(now) {
@@ -398,8 +404,8 @@ pub fn slow_hardware_wakes_no_more(
       :sleep_with_timer(timer) => {
         is_cut_short = limits.longest_sleep < deadline - limits.lag - now
         if not is_cut_short {
-          // This deadline's window opens more than the lag from now, and so after the previous
-          // deadline. The rival has to wake in that window too.
+          // This deadline's window opens after the previous deadline, or the watch would have
+          // stayed awake for it. The rival has to wake in that window too.
           prove any time in rival { previous < time <= deadline }
 
           wakes += 1
@@ -462,6 +468,13 @@ pub fn waits_between_sleeps(edit planner: Planner<Int>, start: Tick, turns: [Tur
   for turn in turns {
     invariant planner.limits == limits and waited <= limits.lag
     invariant has_wide_windows(planner, limits.lag + limits.shortest_sleep)
+
+    // After a wait, each alarm fires as it opens, which is too early to keep its deadline. So every
+    // wait ends by the deadline that was kept before the first.
+    invariant if waited > 0 {
+      planner.has_nothing_open(now - 1)
+        and if planner.kept() is some(kept) { waited + kept - now <= limits.lag }
+    }
 
     match turn {
       :change(change) => if make_change(edit planner, change, now) is some(window) {

@@ -94,6 +94,9 @@ pub unique type Planner<Chore: Plain> {
   deadlines: Tournament<Urgency>,
   // What `undo_cancel` would bring back, as it was when it was cancelled.
   last_cancelled: Alarm<Chore>?,
+  // The deadline of the last alarm that fired at most the lag before it. The watch may have woken
+  // early for that deadline, so a window that opens by then shares the wake-up.
+  kept_deadline: Tick?,
   // How many alarms are waiting.
   pub readonly size: Size,
   pub readonly limits: Limits,
@@ -124,6 +127,7 @@ pub unique type Planner<Chore: Plain> {
 pub fn Planner.new(capacity: Capacity) -> Planner<Chore> {
   claim never panics
   claim result.size == 0 and result.capacity() == capacity and result.last_cancelled is none
+  claim result.kept_deadline is none
   claim result.limits == Limits { lag: 0, shortest_sleep: 1, longest_sleep: Int.max_value() }
   claim every slot in result.slots { slot.generation == 0 }
   claim every handle: Handle { result.get(handle) is none }
@@ -134,6 +138,7 @@ pub fn Planner.new(capacity: Capacity) -> Planner<Chore> {
     openings: Tournament<u64>.new(capacity, no_opening),
     deadlines: Tournament<Urgency>.new(capacity, no_urgency),
     last_cancelled: none,
+    kept_deadline: none,
     size: 0,
     limits: Limits { lag: 0, shortest_sleep: 1, longest_sleep: Int.max_value() },
   }
@@ -176,7 +181,7 @@ pub fn Planner.add(edit self, alarm: Alarm<Chore>, now: Tick) -> Handle fails Re
   claim succeeds == (is_possible and old @size < @capacity())
   claim (fails :full) == (is_possible and old @size == @capacity())
   claim if fails refusal { is_possible or alarm.is_first_fault(refusal, now) }
-  claim identical(@last_cancelled, old @last_cancelled)
+  claim identical(@last_cancelled, old @last_cancelled) and @kept_deadline == old @kept_deadline
   claim if succeeds {
     identical(@get(result), some(alarm)) and @has_gained(result, old self)
   } else {
@@ -200,6 +205,7 @@ pub fn Planner.cancel(edit self, handle: Handle) -> Bool {
   claim never panics except [out_of_generations]
   claim terminates
   claim result == ((old self).get(handle) is not none)
+  claim @kept_deadline == old @kept_deadline
   claim if result {
     @has_expired(handle)
       and @size == old @size - 1
@@ -221,6 +227,7 @@ pub fn Planner.undo_cancel(edit self, now: Tick) -> Handle fails Refusal {
   claim never allocates
   claim never panics
   claim terminates
+  claim @kept_deadline == old @kept_deadline
   claim (fails :nothing_to_undo) == (old @last_cancelled is none)
   claim if old @last_cancelled is some(before) {
     has_window = before.has_window_left(now)
@@ -252,7 +259,7 @@ pub fn Planner.clear(edit self) {
   claim terminates
   claim @size == 0 and @capacity() == (old self).capacity() and @limits == old @limits
   claim every handle: Handle { @get(handle) is none }
-  claim @last_cancelled is none
+  claim @last_cancelled is none and @kept_deadline is none
 
   // Each alarm leaves its slot just as if it were cancelled, and an empty slot stays as it was.
   claim every i, slot in old @slots {
@@ -274,6 +281,7 @@ pub fn Planner.clear(edit self) {
   }
 
   @last_cancelled = none
+  @kept_deadline = none
 }
 
 // Gives an alarm a new window. It keeps its handle and its slot, so this works in a full table too.
@@ -291,7 +299,7 @@ pub fn Planner.move(edit self, handle: Handle, window: Window, now: Tick) fails 
   }
 
   claim if succeeds { @differs_only_at(handle, old self) } else { identical(self, old self) }
-  claim identical(@last_cancelled, old @last_cancelled)
+  claim identical(@last_cancelled, old @last_cancelled) and @kept_deadline == old @kept_deadline
 
   alarm = @get(handle) else fail :stale_handle
   moved = Alarm { ..alarm, window }
@@ -330,8 +338,11 @@ pub fn Planner.next_action(self, now: Tick) -> Action {
   opening = @first_opening()
   if opening <= now { return :take_event }
 
-  // This window may have opened by the deadline that the watch woke for, so it shares the wake-up.
-  if opening - now <= lag { return :stay_awake_until(opening) }
+  // Instant hardware would have woken at the kept deadline, and found this window open.
+  if @kept_deadline is some(kept) and opening <= kept and kept - now <= lag {
+    return :stay_awake_until(opening)
+  }
+
   :sleep_with_timer(now + min(safe_sleep, longest_sleep))
 }
 
@@ -371,6 +382,13 @@ pub fn Planner.next_event(edit self, now: Tick) -> Event<Chore>? {
   // An alarm that ends here wasn't cancelled, so it can't be brought back.
   claim identical(@last_cancelled, old @last_cancelled)
 
+  // Only an alarm that fires at most the lag before its deadline changes the kept deadline.
+  claim if result is some(:fired(_, alarm)) and alarm.window.latest <= now + @limits.lag {
+    @kept_deadline == alarm.window.latest
+  } else {
+    @kept_deadline == old @kept_deadline
+  }
+
   // An alarm that has just fired isn't due again in the same wake-up.
   claim if result is some(:fired(handle, _)) and @get(handle) is some(next) {
     now < next.window.earliest
@@ -400,6 +418,7 @@ pub fn Planner.next_event(edit self, now: Tick) -> Event<Chore>? {
   if now < alarm.window.earliest { return none }
   handle = @handle_at(index)
   if now <= alarm.window.latest {
+    if alarm.window.latest - now <= @limits.lag { @kept_deadline = alarm.window.latest }
     @advance(index, alarm, 1)
     return :fired(handle, alarm)
   }
@@ -583,6 +602,8 @@ pub spec fn Planner.has_expired(self, handle: Handle) -> Bool {
 // The alarm that an undo would try to bring back.
 pub spec fn Planner.remembered(self) -> Alarm<Chore>? { @last_cancelled }
 
+pub spec fn Planner.kept(self) -> Tick? { @kept_deadline }
+
 pub spec fn Planner.has_deadline_at(self, time: Int) -> Bool {
   any handle: Handle { @get(handle) is some(alarm) and alarm.window.latest == time }
 }
@@ -619,7 +640,7 @@ spec fn Planner.calls_for(self, action: Action, urgent: Window, now: Int) -> Boo
     action == :stay_awake_until(urgent.earliest)
   } else if not @has_nothing_open(now) {
     action is :take_event
-  } else if not @has_nothing_open(now + lag) {
+  } else if @kept_deadline is some(kept) and kept <= now + lag and not @has_nothing_open(kept) {
     action is :stay_awake_until(time)
       and @has_nothing_open(time - 1)
       and not @has_nothing_open(time)

@@ -406,7 +406,7 @@ test "instant hardware sleeps until the deadline" {
   expect_to_fire(edit planner, 20, 'a')
 }
 
-test "slow hardware stays awake for a window that opens within the lag" {
+test "slow hardware stays awake for a window that opens by the deadline that it woke for" {
   var planner = slow_planner([once('a', 10, 20), once('b', 20, 40)])
   expect planner.next_wake() == 20 and planner.next_action(0) == :sleep_with_timer(17)
   expect_to_fire(edit planner, 17, 'a')
@@ -460,6 +460,28 @@ test "a kept deadline that's more than the lag from now doesn't apply" {
   expect_to_fire(edit planner, 1000, 'a')
   _ = planner.add(once('b', 12, 40), 10)
   expect planner.next_action(10) == :sleep_with_timer(37)
+}
+
+test "a later firing replaces the kept deadline, even with an earlier one" {
+  var planner = slow_planner([once('a', 10, 20), once('b', 20, 40)])
+  expect_to_fire(edit planner, 17, 'a')
+  _ = planner.add(once('c', 17, 18), 17)
+  expect_to_fire(edit planner, 17, 'c')
+  expect planner.next_action(17) == :sleep_with_timer(37)
+}
+
+test "a miss, a cancel, an undo, a move and new limits leave the kept deadline alone" {
+  var planner = slow_planner([once('a', 10, 20)])
+  expect_to_fire(edit planner, 17, 'a')
+  _ = planner.add(once('b', 17, 17), 17)
+  expect wake(edit planner, 18) == "missed:b"
+  stale = planner.add(once('c', 30, 40), 18)
+  expect planner.cancel(stale)
+  handle = planner.undo_cancel(18)
+  planner.move(handle, Window { earliest: 20, latest: 40 }, 18)
+  planner.set_limits(limits(1, 2, 1000))
+  expect planner.next_action(18) == :sleep_with_timer(39)
+  expect planner.next_action(19) == :stay_awake_until(20)
 }
 
 test "an open alarm waits for an urgent one that's too near to sleep for" {

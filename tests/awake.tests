@@ -95,3 +95,9 @@ test "with wide windows, the waits between two sleeps add up to the lag at most"
 
   expect live(alarms, limits, 300).longest_awake <= lag
 }
+
+// Each is too near to sleep for once the one before has fired.
+test "narrow windows can still keep the watch awake for good" {
+  day = live(staggered(0), lag_of_ten, 6000)
+  expect day.sleeps == 0 and day.awake == 6000
+}

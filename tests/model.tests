@@ -14,6 +14,7 @@ type Pair {
   entries: List<Entry> = [],
   handles: List<Handle> = [],
   last_cancelled: Entry? = none,
+  kept_deadline: Int? = none,
   now: Int = 100,
   limits: Limits = Limits { lag: 0, shortest_sleep: 1, longest_sleep: Int.max_value() },
 }
@@ -129,8 +130,8 @@ fn Pair.next_action(self) -> Action {
   }
 
   if @entries.any(entry => entry.earliest <= @now) { return :take_event }
-  if @entries.map(entry => entry.earliest).min() is some(opening) and opening <= @now + lag {
-    return :stay_awake_until(opening)
+  if @entries.map(entry => entry.earliest).min() is some(opening) and @kept_deadline is some(kept) {
+    if opening <= kept <= @now + lag { return :stay_awake_until(opening) }
   }
 
   :sleep_with_timer(Int(min(i128(urgent.latest - lag), i128(@now) + longest_sleep)))
@@ -157,6 +158,7 @@ fn Pair.take_event(edit self) -> Int? {
   expect handle == @handles[entry.id] and alarm == entry.alarm() and entry.earliest <= @now
   expect (event is :fired(_, _)) == (@now <= entry.latest)
   expect entry.latest <= @now or @entries.all(other => other.latest > @now)
+  if @now <= entry.latest <= @now + @limits.lag { @kept_deadline = entry.latest }
 
   // A repeating alarm steps on one window at a time, until it has one that's still to close.
   var closed = Int(entry.latest < @now)
@@ -198,6 +200,7 @@ fn Pair.apply(edit self, step: Step) {
     :clear => {
       @planner.clear()
       @entries.clear()
+      @kept_deadline = none
       @last_cancelled = none
     }
     :set_limits(lag, shortest_sleep, longest_sleep) => {
@@ -272,6 +275,27 @@ test "it still agrees over a long run of cancels and undos in a small table" {
     })
 
     pair.expect_same_alarms()
+  }
+}
+
+// Nor do they often ask what to do while a kept deadline is still ahead.
+test "it still agrees over a long run on slow hardware" {
+  capacity = each(2, 4, 6)
+  var pair = Pair { planner: Planner<Int>.new(capacity), capacity }, rng = random.new(capacity)
+  for _ in 0..2000 {
+    pick = u16(rng.below(4))
+    pair.apply(match rng.below(40) {
+      0..=1 => :set_limits(rng.below(7), 1 + rng.below(2), 16)
+      2..=3 => :cancel(pick)
+      4..=5 => :undo_cancel
+      6..=7 => :move(pick, rng.below(13), rng.below(13))
+      8 => :set_clock_back(rng.below(5))
+      9 => :wait(rng.below(17))
+      10 => :clear
+      11..=12 => :add(rng.below(13), rng.below(13), 13)
+      13..=21 => :add(rng.below(7), rng.below(13), none)
+      else => :do_as_told(rng.below(2))
+    })
   }
 }
 
