@@ -1,0 +1,49 @@
+// Checks the README's advice on slack, with firmware whose chores take time.
+
+import wakeup { Alarm, Limits, Planner, Window }
+
+data Chore { name: Char, takes: Int, window: Window }
+
+// Sets up a planner as the README advises.
+fn with_slack(chores: [Chore], hardware: Limits) -> Planner<Chore> {
+  total = chores.sum(chore => chore.takes)
+  var planner = Planner<Chore>.new(8)
+  planner.set_limits(hardware)
+  for chore in chores {
+    window = Window { ..chore.window, latest: chore.window.latest - (total - chore.takes) }
+    _ = planner.add(Alarm { chore, window }, 0)
+  }
+
+  planner
+}
+
+// Does as it's told until the table is empty, waking this late each time. Lists its events, as in
+// "10:a 15:missed:b".
+fn run(edit planner: Planner<Chore>, start: Int = 0, delay: Int = 0) -> List<Text> {
+  var now = start, events = List<Text>()
+  loop {
+    match planner.next_action(now) {
+      :sleep => return events
+      :sleep_with_timer(timer) => now = timer + delay
+      :stay_awake_until(time) => now = time
+      :take_event => match planner.next_event(now) else panic("no event was due") {
+        :fired(_, alarm) => {
+          events.push("{now}:{alarm.chore.name}")
+          now += alarm.chore.takes
+        }
+        :missed(_, alarm, _) => events.push("{now}:missed:{alarm.chore.name}")
+      }
+    }
+  }
+}
+
+fn chore(name: Char, takes: Int, earliest: Int, latest: Int) -> Chore {
+  Chore { name, takes, window: Window { earliest, latest } }
+}
+
+const instant = Limits { lag: 0, shortest_sleep: 1, longest_sleep: Int.max_value() }
+
+test "leaving slack doesn't lose an alarm that fires without it" {
+  var planner = with_slack([chore('a', 5, 100, 1000), chore('b', 0, 100, 1007)], instant)
+  expect run(edit planner).filter(event => event.contains("missed")) == []
+}
