@@ -47,3 +47,20 @@ test "leaving slack doesn't lose an alarm that fires without it" {
   var planner = with_slack([chore('a', 5, 100, 1000), chore('b', 0, 100, 1007)], instant)
   expect run(edit planner).filter(event => event.contains("missed")) == []
 }
+
+type Few = Int where 0 <= it <= 6
+type Start = Int where 0 <= it <= 60
+
+// The window is `spare` ticks wider than all the chores take together.
+data Request { start: Start, spare: Few, takes: Few }
+type Requests = List<Request> where it.size <= 8
+data Hardware { lag: Few, spare_sleep: Few, delay: Few }
+
+test "firmware that leaves slack misses nothing" (requests: Requests, hardware: Hardware) {
+  total = requests.sum(request => request.takes)
+  chores = requests.map(r => chore('a', r.takes, r.start, r.start + total + r.spare))
+  limits = Limits { lag: hardware.lag, shortest_sleep: 1 + hardware.spare_sleep, longest_sleep: 40 }
+  var planner = with_slack(chores, limits)
+  events = run(edit planner, delay: min(hardware.delay, hardware.lag))
+  expect events.size == chores.size and not events.any(event => event.contains("missed"))
+}
