@@ -5,6 +5,10 @@
   it's brought back or another is cancelled", and doesn't mention clearing. But by rule 7, no alarm
   from before a clearing may fire, as a last owner's reminder would on a watch that's been reset. We
   keep rule 7: clearing forgets the alarm, and an undo then says "there is no cancel to undo".
+- **Is it right that the advice on slack asks more of a window that's already open?** The ticket
+  asks only that each window close at least the chores' time after it opens. But add 100 to 1,000
+  and 101 to 1,000 at 1,000, and the second is missed if the first takes a tick. So the README also
+  has such a window close at least that long after now. An undo can bring back one that doesn't.
 
 ## Rules that must always hold
 1. An alarm never fires outside its window.
@@ -42,6 +46,7 @@
 18. Suppose that every window closes at least the lag plus the shortest sleep after it opens. If I
     do as I'm told, keep my limits and give no alarm a window that's already open, my waits between
     one sleep and the next add up to the lag at most.
+19. Firmware that follows the README's advice on slack misses nothing, though its chores take time.
 
 ## Other rules
 - No order is promised between alarms with the same window, or among the open ones while the most

@@ -72,10 +72,11 @@ opens, and stays awake for it:
 - **Use a clock that nobody sets,** such as the time since boot. If it's put a year ahead by mistake
   and then corrected, a repeating alarm stays silent for that year, unless you move it.
 - **Waking later than the lag allows,** by even a tick, can make an alarm `:missed`.
-- **Leave your own slack,** since the planner takes chores, and your loop itself, to be instant. End
-  each window early enough for the chores that may run ahead of it. A long one can still make a
-  later alarm `:missed`. Count the time that it takes to set the timer as part of the shortest
-  sleep.
+- **Leave your own slack,** since the planner takes chores, and your loop itself, to be instant.
+  Total the time of all the chores that can run in one wake-up. Add that to the lag, and have each
+  window close at least that long after it opens. If a window is already open when you add, move or
+  bring back its alarm, it has to close at least that long after `now`. Count the time that it takes
+  to set the timer as part of the shortest sleep.
 - **To retry a chore,** give it a window that opens at least the lag plus the shortest sleep after
   `now`. A nearer one may fire in the same wake-up, so a chore that keeps failing would keep the
   watch awake.
@@ -280,6 +281,7 @@ thing:
   does so for slow hardware too, with any three windows on eight ticks, and with generated limits,
   delays and early wake-ups.
 - tests/awake.tests adds up the waits, for a day of repeats or retries and for generated alarms.
+- tests/slack.tests follows the advice on slack, with generated chores and hardware.
 - test/largest.stet fills 65,536 slots, and checks that each alarm fires once, in the fewest
   wake-ups, and in no more on slow hardware. test/largest_clear.stet clears that many, and tries
   every old handle on the new alarms.

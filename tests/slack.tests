@@ -8,10 +8,10 @@ data Chore { name: Char, takes: Int, window: Window }
 fn with_slack(chores: [Chore], hardware: Limits) -> Planner<Chore> {
   total = chores.sum(chore => chore.takes)
   var planner = Planner<Chore>.new(8)
-  planner.set_limits(hardware)
+  planner.set_limits(Limits { ..hardware, lag: hardware.lag + total })
   for chore in chores {
-    window = Window { ..chore.window, latest: chore.window.latest - (total - chore.takes) }
-    _ = planner.add(Alarm { chore, window }, 0)
+    expect chore.window.earliest + total <= chore.window.latest
+    _ = planner.add(Alarm { chore, window: chore.window }, 0)
   }
 
   planner
@@ -46,6 +46,24 @@ const instant = Limits { lag: 0, shortest_sleep: 1, longest_sleep: Int.max_value
 test "leaving slack doesn't lose an alarm that fires without it" {
   var planner = with_slack([chore('a', 5, 100, 1000), chore('b', 0, 100, 1007)], instant)
   expect run(edit planner).filter(event => event.contains("missed")) == []
+}
+
+test "the watch wakes early enough for both chores" {
+  var planner = with_slack([chore('a', 5, 100, 1000), chore('b', 1, 100, 1002)], instant)
+  expect planner.limits.lag == 6 and planner.next_action(0) == :sleep_with_timer(994)
+  expect run(edit planner) == ["994:a", "999:b"]
+}
+
+// These windows are wide enough, but they're added too near their ends.
+test "a window that's already open needs its slack from now" {
+  (now, events) = each((994, "994:a 999:b"), (1000, "1000:a 1005:missed:b"))
+  var planner = Planner<Chore>.new(2)
+  planner.set_limits(Limits { ..instant, lag: 6 })
+  for chore in [chore('a', 5, 100, 1000), chore('b', 1, 101, 1000)] {
+    _ = planner.add(Alarm { chore, window: chore.window }, now)
+  }
+
+  expect run(edit planner, now).join(" ") == events
 }
 
 type Few = Int where 0 <= it <= 6
