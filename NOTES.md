@@ -9,6 +9,9 @@
   asks only that each window close at least the chores' time after it opens. But add 100 to 1,000
   and 101 to 1,000 at 1,000, and the second is missed if the first takes a tick. So the README also
   has such a window close at least that long after now. An undo can bring back one that doesn't.
+- **Is rule 18 meant for instant chores?** We take it so, since the planner does. A slow chore can
+  delay the next alarm until its deadline is kept, and the watch then waits again. The rule holds if
+  each window is wider again by the chores' total, so the README advises that.
 
 ## Rules that must always hold
 1. An alarm never fires outside its window.

@@ -151,7 +151,8 @@ none, `clear` forgets it, and nothing else changes it.
 
 **To be sure of sleeping, have every window close at least the lag plus the shortest sleep after it
 opens.** Your waits between one sleep and the next then add up to the lag at most, so long as you do
-as you're told, keep your limits and give no alarm a window that's already open.
+as you're told, keep your limits and give no alarm a window that's already open. If your chores take
+time, make each window wider again by their total, even though that's also part of the lag.
 
 **Narrower windows can keep the watch awake for good,** and so drain the battery, since no alarm is
 refused because of the limits. With a lag of 10, one-tick windows that come every 10 ticks do that,
@@ -239,7 +240,11 @@ Proved of a series of calls, of any length (proved.stet):
 - **Wide windows let the watch sleep.** Suppose that every window closes at least the lag plus the
   shortest sleep after it opens, and that you do as you're told and keep your limits. Then your
   waits between one sleep and the next add up to the lag at most, however early or late you woke.
-  You may add, move, cancel, undo or clear meanwhile, but give no alarm a window that's already open.
+  You may add, move, cancel, undo or clear meanwhile, but give no alarm a window that's already
+  open. If chores take time, this holds for windows that are wider again by their total.
+- **Slack prevents misses.** Follow the advice on slack, keep your limits, do as you're told, and
+  wake no later than your hardware's own lag. Then no alarm is missed, however the chores' total is
+  shared out in each wake-up, and whatever you add, move, cancel, undo or clear.
 - **A stale handle is harmless.** The handle of an alarm that's over, cancelled or cleared can't
   cancel or move anything, and no event names it, whatever calls come between.
 - **Starting over makes every earlier handle stale,** however often you fill and clear the table.
@@ -260,7 +265,8 @@ Where the proofs stop:
   panic after 2^63 uses of a slot. `must only panic explicitly` is fine.
 - They take "the alarms in the table" to be what `get` returns, and don't cover a handle from
   another planner.
-- They take calls and chores to be instant, and staying awake to end on the very tick. A slow chore,
+- Apart from the two rules that allow for chores' time, they take calls and chores to be instant,
+  and staying awake to end on the very tick. A chore that takes longer than the slack that you left,
   or a wait that overruns, can still make an alarm `:missed`.
 - "Inside its window" is about the `now` that you pass. Your own loop, timer and clock aren't
   covered.

@@ -430,6 +430,12 @@ pub type Change = add(Alarm<Int>) | cancel(Handle) | undo_cancel | move(Handle, 
 
 // Returns the window that the change gave to an alarm, if it gave one.
 fn make_change(edit planner: Planner<Int>, change: Change, now: Tick) -> Window? {
+  claim every handle: Handle {
+    if planner.get(handle) is some(alarm) {
+      (old planner).get(handle) == alarm or result == alarm.window
+    }
+  }
+
   match change {
     :add(alarm) => {
       _ = planner.add(alarm, now) catch _ { return none }
@@ -455,31 +461,39 @@ pub type Turn =
   | change(Change)
   // If it's told to wait, it waits at most this many ticks, since a button may come first.
   | do_as_told(Tick)
+  // It spends this many ticks on a chore.
+  | work(Tick)
 
-// Follows a watch from any time until it's told to sleep, and returns how long it waited. Every
-// window closes at least the lag plus the shortest sleep after it opens, so this stops if an alarm
-// is given one that's narrower, or that has already opened.
-pub fn waits_between_sleeps(edit planner: Planner<Int>, start: Tick, turns: [Turn]) -> Int {
-  proved require has_wide_windows(planner, planner.limits.lag + planner.limits.shortest_sleep)
+// Follows a watch from any time until it's told to sleep, and returns how long it waited. Its
+// chores take `slack` ticks at most, which is 0 if they're instant, and each window is as wide as
+// that plus the lag and the shortest sleep. This stops at a turn that would break either rule, or
+// that gives an alarm a window that has already opened.
+pub fn waits_between_sleeps(
+  edit planner: Planner<Int>,
+  start: Tick,
+  slack: Tick,
+  turns: [Turn],
+) -> Int {
+  proved require has_wide_windows(planner, slack + least_width(planner.limits))
   claim result <= (old planner).limits.lag
 
   limits = planner.limits
-  var now = start, waited = 0
+  var now = start, waited = 0, busy = 0
   for turn in turns {
-    invariant planner.limits == limits and waited <= limits.lag
-    invariant has_wide_windows(planner, limits.lag + limits.shortest_sleep)
+    invariant planner.limits == limits and waited <= limits.lag and busy <= slack
+    invariant has_wide_windows(planner, slack + least_width(limits))
 
-    // After a wait, each alarm fires as it opens, which is too early to keep its deadline. So every
-    // wait ends by the deadline that was kept before the first.
+    // After a wait, only chores keep an alarm from firing as it opens, so it fires too early for
+    // its deadline to be kept. Every wait ends by the deadline that was kept before the first.
     invariant if waited > 0 {
-      planner.has_nothing_open(now - 1)
+      planner.has_nothing_open(now - busy - 1)
         and if planner.kept() is some(kept) { waited + kept - now <= limits.lag }
     }
 
     match turn {
       :change(change) => if make_change(edit planner, change, now) is some(window) {
-        width = window.latest - window.earliest
-        if window.earliest < now or width - limits.lag < limits.shortest_sleep { break }
+        spare = i128(window.latest) - window.earliest - slack - limits.lag - limits.shortest_sleep
+        if window.earliest < now or spare < 0 { break }
       }
       :do_as_told(ticks) => match planner.next_action(now) {
         :sleep | :sleep_with_timer(_) => break
@@ -490,10 +504,79 @@ pub fn waits_between_sleeps(edit planner: Planner<Int>, start: Tick, turns: [Tur
         }
         :take_event => _ = planner.next_event(now)
       }
+      :work(ticks) => {
+        if ticks > slack - busy { break }
+        now = now.checked_add(ticks) else break
+        busy += ticks
+      }
     }
   }
 
   waited
+}
+
+// Follows a watch whose chores take `slack` ticks at most in one wake-up. As the README advises,
+// that's part of its lag, and each window closes at least that long after it opens, and after it's
+// given. This stops at a turn that would break those rules. Returns how many alarms fired, or none
+// if a window closed without its firing.
+pub fn slack_prevents_misses(
+  edit planner: Planner<Int>,
+  start: Tick,
+  slack: Tick,
+  turns: [Turn],
+) -> Int? {
+  proved require slack <= planner.limits.lag and has_wide_windows(planner, slack)
+  proved require planner.has_nothing_overdue(start + slack)
+  claim result is not none
+
+  hardware_lag = planner.limits.lag - slack
+  var now = start, busy = 0, fired = 0
+  for turn in turns {
+    invariant planner.limits.lag == hardware_lag + slack and has_wide_windows(planner, slack)
+
+    // There's time for the rest of this wake-up's chores before any deadline.
+    invariant 0 <= busy <= slack
+    invariant every handle: Handle {
+      if planner.get(handle) is some(alarm) { now + slack - busy <= alarm.window.latest }
+    }
+
+    match turn {
+      :change(change) => if make_change(edit planner, change, now) is some(window) {
+        if window.latest - max(window.earliest, now) < slack { break }
+      }
+      :do_as_told(ticks) => match planner.next_action(now) {
+        :sleep => {
+          now = now.checked_add(ticks) else break
+          busy = 0
+        }
+        :sleep_with_timer(timer) => {
+          now += min(ticks, timer + hardware_lag - now)
+          busy = 0
+        }
+        :stay_awake_until(time) => {
+          // The wait ends by the time that the most urgent window opens.
+          prove planner.has_nothing_overdue(time + slack)
+
+          now += min(ticks, time - now)
+        }
+        :take_event => {
+          some(:fired(handle, _)) = planner.next_event(now) else return none
+          prove if planner.get(handle) is some(next) { now + slack < next.window.latest }
+
+          fired += 1
+        }
+      }
+      :work(ticks) => {
+        if ticks > slack - busy { break }
+        now = now.checked_add(ticks) else break
+        busy += ticks
+      }
+    }
+
+    if planner.next_wake() is some(deadline) and deadline < now { return none }
+  }
+
+  fired
 }
 
 // Once an alarm has fired, its window n is the one that was n + 1.
@@ -526,6 +609,8 @@ spec fn serves_window(plan: [Tick], alarm: Alarm<Int>, n: Int, until: Int) -> Bo
     any time in plan { opening(alarm, n) <= time <= deadline(alarm, n) }
   }
 }
+
+spec fn least_width(limits: Limits) -> Int { limits.lag + limits.shortest_sleep }
 
 // Every waiting alarm's window closes at least this long after it opens.
 spec fn has_wide_windows(planner: Planner<Int>, width: Int) -> Bool {

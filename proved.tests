@@ -115,5 +115,16 @@ test "a watch waits for its whole lag, in parts, and for alarms that it adds and
   ]
 
   turns.grow_by(9, :do_as_told(1))
-  expect waits_between_sleeps(edit planner, 17, turns) == 3 and planner.size == 1
+  expect waits_between_sleeps(edit planner, 17, 0, turns) == 3 and planner.size == 1
+}
+
+test "a watch spends all its slack in each wake-up, and wakes as late as its hardware may" {
+  var planner = Planner<Int>.new(2), turns = List<Turn>()
+  planner.set_limits(Limits { lag: 3 + 6, shortest_sleep: 2, longest_sleep: 1000 })
+  for _ in 0..2 { _ = planner.add(every_hundred, 0) }
+  for _ in 0..3 {
+    turns.append([:do_as_told(999), :do_as_told(0), :work(6), :do_as_told(0)])
+  }
+
+  expect slack_prevents_misses(edit planner, 0, 6, turns) == 6
 }

@@ -1,6 +1,6 @@
 // Checks the README's advice on slack, with firmware whose chores take time.
 
-import wakeup { Alarm, Limits, Planner, Window }
+import wakeup { Action, Alarm, Limits, Planner, Window }
 
 data Chore { name: Char, takes: Int, window: Window }
 
@@ -81,4 +81,19 @@ test "firmware that leaves slack misses nothing" (requests: Requests, hardware: 
   var planner = with_slack(chores, limits)
   events = run(edit planner, delay: min(hardware.delay, hardware.lag))
   expect events.size == chores.size and not events.any(event => event.contains("missed"))
+}
+
+// The watch has waited for 8 ticks by 10, when B's chore takes one more. Unless C's window allows
+// for that, its deadline is kept, and the watch waits for another 9.
+test "slow chores need their time added to each window's width, if the watch is to sleep" {
+  (width, action) = each((11, Action.stay_awake_until(20)), (12, Action.sleep_with_timer(22)))
+  var planner = Planner<Char>.new(4)
+  planner.set_limits(Limits { ..instant, lag: 10 })
+  for (name, earliest) in [('a', 0), ('b', 10), ('c', 10), ('d', 20)] {
+    _ = planner.add(Alarm { chore: name, window: Window { earliest, latest: earliest + width } }, 0)
+  }
+
+  expect planner.next_event(2) is not none and planner.next_action(2) == :stay_awake_until(10)
+  expect planner.next_event(10) is not none and planner.next_event(11) is not none
+  expect planner.next_action(11) == action
 }
