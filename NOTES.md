@@ -1,10 +1,6 @@
 # Notes
 
 ## Open questions
-- **Should an undo work after the table is cleared?** The ticket remembers a cancelled alarm "until
-  it's brought back or another is cancelled", and doesn't mention clearing. But by rule 7, no alarm
-  from before a clearing may fire, as a last owner's reminder would on a watch that's been reset. We
-  keep rule 7: clearing forgets the alarm, and an undo then says "there is no cancel to undo".
 - **Is it right that the advice on slack asks more of a window that's already open?** The ticket
   asks only that each window close at least the chores' time after it opens. But add 100 to 1,000
   and 101 to 1,000 at 1,000, and the second is missed if the first takes a tick. So the README also
@@ -27,7 +23,7 @@
    after I start over by clearing the table. It stays stale if an undo brings its alarm back.
 6. Nothing is allocated after setup, even when I start over or undo a cancel.
 7. After I clear the table, no earlier alarm fires, is reported missed or wakes the watch, and every
-   slot can be used again.
+   slot can be used again. The last cancel is forgotten too.
 8. A window may be as wide and as far ahead, a period as long, and each of the hardware's limits as
    large, as the clock allows. No alarm is refused because of those limits.
 9. A refusal's text gives its real reason.
@@ -63,5 +59,4 @@
   windows, and those that have fired don't fire again.
 - A window that I move an alarm to is a new one, even if the alarm has already fired at those times.
   So an undo brings it back like any other.
-- If I cancel an alarm that's overdue, before its miss is reported, that miss is never reported,
-  even after an undo.
+- The misses that a cancel drops aren't reported after an undo either.

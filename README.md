@@ -85,6 +85,8 @@ opens, and stays awake for it:
 - **A repeating alarm** has a `period`, which has to be more than `latest - earliest`. It keeps one
   slot and one handle until you cancel it or clear the table, and doesn't drift. Windows that you
   slept through come as one `:missed`, with their count.
+- **Moving or cancelling an overdue alarm** drops the misses that haven't been reported. Take its
+  event first if you need them.
 - **To start over,** as when the watch is unpaired or reset, call `clear` and keep the same planner.
   No waiting alarm is reported, the whole table is free, and every earlier handle is stale for good.
   You can call it at any time, even in the middle of a wake-up, and it can't be refused.

@@ -194,6 +194,14 @@ test "the windows that were slept through are reported together" {
   expect wake(edit planner, now) == events and planner.next_wake() == next
 }
 
+test "moving an overdue alarm drops the misses that haven't been reported" {
+  var planner = slow_planner([])
+  handle = planner.add(repeating('a', 100, 110, 100), 0)
+  planner.move(handle, Window { earliest: 600, latest: 610 }, 550)
+  expect wake(edit planner, 550) == "" and planner.next_action(550) == :sleep_with_timer(607)
+  expect wake(edit planner, 607) == "a" and planner.get(handle) == repeating('a', 700, 710, 100)
+}
+
 test "a repeating alarm ends with the clock" {
   last = Int.max_value()
   var planner = Planner<Char>.new(1)
