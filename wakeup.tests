@@ -202,6 +202,15 @@ test "moving an overdue alarm drops the misses that haven't been reported" {
   expect wake(edit planner, 607) == "a" and planner.get(handle) == repeating('a', 700, 710, 100)
 }
 
+test "a move that's refused drops none of an overdue alarm's misses" {
+  alarm = repeating('a', 100, 110, 100)
+  var planner = Planner<Char>.new(4)
+  handle = planner.add(alarm, 0)
+  expect planner.move(handle, Window { earliest: 500, latest: 510 }, 550) fails :window_passed
+  expect planner.next_event(550) == :missed(handle, alarm, 5)
+  expect planner.next_event(550) is none and planner.next_wake() == 610
+}
+
 test "a repeating alarm ends with the clock" {
   last = Int.max_value()
   var planner = Planner<Char>.new(1)
@@ -268,6 +277,18 @@ test "a window that had closed can be used again if the clock goes back" {
   _ = planner.add(once('b', 10, 20), 5)
   planner.move(handle, Window { earliest: 15, latest: 30 }, 5)
   expect planner.next_wake() == 20 and wake(edit planner, 20) == "b a"
+}
+
+test "a clock that's put ahead and corrected silences a repeating alarm until it's moved" {
+  alarm = repeating('a', 100, 110, 100)
+  var planner = Planner<Char>.new(4)
+  handle = planner.add(alarm, 0)
+  expect planner.next_event(1_000_000) == :missed(handle, alarm, 9999)
+  expect wake(edit planner, 1_000_000) == "a"
+  expect planner.next_event(105) is none and planner.next_wake() == 1_000_110
+
+  planner.move(handle, alarm.window, 105)
+  expect wake(edit planner, 105) == "a" and planner.next_wake() == 210
 }
 
 test "a handle from before starting over can't cancel a new alarm" {
@@ -349,6 +370,17 @@ test "limits outlast a refusal and a clearing" {
   expect planner.set_limits(limits(7, 5, each(0, 4))) fails :backward_sleeps
   planner.clear()
   expect planner.limits == limits(50, 2, 1000)
+}
+
+test "an add or a move with several faults is refused for the first of them" {
+  var planner = Planner<Char>.new(1)
+  handle = planner.add(repeating('a', 10, 20, 100), 0)
+  expect planner.add(once('b', 9, 8), 50) fails :backward_window
+  expect planner.add(repeating('b', 10, 20, 5), 50) fails :window_passed
+  expect planner.add(repeating('b', 60, 70, 5), 50) fails :windows_overlap
+  expect planner.add(once('b', 60, 70), 50) fails :full
+  expect planner.cancel(handle)
+  expect planner.move(handle, Window { earliest: 9, latest: 8 }, 50) fails :stale_handle
 }
 
 // Makes just the one mistake that leads to this refusal.
@@ -492,6 +524,20 @@ test "a miss, a cancel, an undo, a move and new limits leave the kept deadline a
   expect planner.next_action(19) == :stay_awake_until(20)
 }
 
+test "a deadline stays kept when the alarm that it came from is cancelled" {
+  var planner = slow_planner([])
+  handle = planner.add(repeating('a', 10, 20, 100), 0)
+  _ = planner.add(once('b', 20, 40), 0)
+  expect_to_fire(edit planner, 17, 'a')
+  expect planner.cancel(handle) and planner.next_action(17) == :stay_awake_until(20)
+  expect_to_fire(edit planner, 20, 'b')
+  expect planner.next_action(20) == :sleep
+
+  brought_back = planner.undo_cancel(20)
+  expect planner.get(brought_back) == repeating('a', 110, 120, 100)
+  expect planner.next_action(20) == :sleep_with_timer(117)
+}
+
 test "an open alarm waits for an urgent one that's too near to sleep for" {
   var planner = slow_planner([once('a', 100, 100), once('b', 50, 200)])
   expect planner.next_action(0) == :sleep_with_timer(97)
@@ -521,6 +567,16 @@ test "the longest sleep cuts a long wait into parts" {
   expect planner.next_action(1002) == :sleep_with_timer(2002)
   expect planner.next_action(2002) == :sleep_with_timer(2497)
   expect_to_fire(edit planner, 2500, 'a')
+}
+
+test "a watch whose sleeps all have one length stays awake for what's left over" {
+  var planner = Planner<Char>.new(4)
+  planner.set_limits(limits(0, 5, 5))
+  _ = planner.add(once('a', 12, 12), 0)
+  expect planner.next_action(0) == :sleep_with_timer(5)
+  expect planner.next_action(5) == :sleep_with_timer(10)
+  expect planner.next_action(10) == :stay_awake_until(12)
+  expect_to_fire(edit planner, 12, 'a')
 }
 
 test "waking later than the lag allows is oversleeping" {
@@ -644,6 +700,20 @@ test "an alarm comes back where it was moved to, and under the limits of the day
   handle = planner.undo_cancel(30)
   expect planner.get(handle) == once('a', 60, 70)
   expect planner.next_action(30) == :sleep_with_timer(67)
+}
+
+test "an undo brings back a window that an alarm was moved to, though it had fired at those times" {
+  alarm = repeating('a', 100, 110, 100)
+  var planner = Planner<Char>.new(4)
+  stale = planner.add(alarm, 0)
+  expect planner.next_event(105) == :fired(stale, alarm)
+  planner.move(stale, alarm.window, 105)
+  expect planner.cancel(stale)
+
+  handle = planner.undo_cancel(105)
+  expect handle != stale and planner.get(handle) == alarm
+  expect planner.next_event(105) == :fired(handle, alarm)
+  expect planner.next_event(105) is none and planner.next_wake() == 210
 }
 
 test "no alarm from before starting over can be brought back" {
