@@ -164,7 +164,7 @@ pub fn one_undo_for_each_cancel(capacity: Capacity, calls: [Call]) -> Int? {
 
   var planner = Planner<Int>.new(capacity), can_undo = false, undos = 0
   for at, call in calls {
-    invariant can_undo == (planner.remembered() is not none)
+    invariant can_undo == (planner.last_cancelled is not none)
     invariant undos + Int(can_undo) <= calls[..at].count(made => made is :cancel(_))
 
     match call {
@@ -206,7 +206,7 @@ pub fn no_reported_window_comes_back(
     invariant if planner.get(handle) is some(alarm) { reported_until < alarm.window.earliest }
     invariant if is_last_cancelled {
       planner.has_expired(handle)
-        and if planner.remembered() is some(alarm) { reported_until < alarm.window.earliest }
+        and if planner.last_cancelled is some(alarm) { reported_until < alarm.window.earliest }
     }
 
     match call {
@@ -396,7 +396,7 @@ pub fn slow_hardware_wakes_no_more(
     // Until that deadline, its alarm has yet to fire, or the watch has kept one that's no sooner.
     invariant previous <= now
       or planner.has_deadline_at(previous)
-      or (planner.kept() is some(kept) and previous <= kept <= now + limits.lag)
+      or (planner.kept_deadline is some(kept) and previous <= kept <= now + limits.lag)
     decreases (until - now, planner.most_events_left(now))
 
     match planner.next_action(now) {
@@ -487,7 +487,7 @@ pub fn waits_between_sleeps(
     // its deadline to be kept. Every wait ends by the deadline that was kept before the first.
     invariant if waited > 0 {
       planner.has_nothing_open(now - busy - 1)
-        and if planner.kept() is some(kept) { waited + kept - now <= limits.lag }
+        and if planner.kept_deadline is some(kept) { waited + kept - now <= limits.lag }
     }
 
     match turn {

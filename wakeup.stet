@@ -93,10 +93,10 @@ pub unique type Planner<Chore: Plain> {
   openings: Tournament<u64>,
   deadlines: Tournament<Urgency>,
   // What `undo_cancel` would bring back, as it was when it was cancelled.
-  last_cancelled: Alarm<Chore>?,
+  internal readonly last_cancelled: Alarm<Chore>?,
   // The deadline of the last alarm that fired at most the lag before it. The watch may have woken
   // early for that deadline, so a window that opens by then shares the wake-up.
-  kept_deadline: Tick?,
+  internal readonly kept_deadline: Tick?,
   // How many alarms are waiting.
   pub readonly size: Size,
   pub readonly limits: Limits,
@@ -194,7 +194,7 @@ pub fn Planner.add(edit self, alarm: Alarm<Chore>, now: Tick) -> Handle fails Re
   index = @vacant[@size]
   @slots[index].alarm = alarm
   @size += 1
-  rank(edit @openings, edit @deadlines, index, alarm.window)
+  update_trees(edit @openings, edit @deadlines, index, alarm.window)
   @handle_at(index)
 }
 
@@ -216,7 +216,7 @@ pub fn Planner.cancel(edit self, handle: Handle) -> Bool {
   }
 
   alarm = @get(handle) else return false
-  @release(handle.index)
+  @vacate(handle.index)
   @last_cancelled = alarm
   true
 }
@@ -277,7 +277,7 @@ pub fn Planner.clear(edit self) {
       }
     }
 
-    if @slots[index].alarm is not none { @release(u16(index)) }
+    if @slots[index].alarm is not none { @vacate(u16(index)) }
   }
 
   @last_cancelled = none
@@ -501,17 +501,17 @@ fn Planner.advance(edit self, index: u16, alarm: Alarm<Chore>, count: Int) {
   proved require count >= 1
   proved require index < @slots.size and @slots[index].alarm is not none and alarm.is_well_formed()
 
-  if alarm.repeated(count) is some(next) { @schedule(index, next) } else { @release(index) }
+  if alarm.repeated(count) is some(next) { @schedule(index, next) } else { @vacate(index) }
 }
 
 fn Planner.schedule(edit self, index: u16, alarm: Alarm<Chore>) {
   proved require index < @slots.size and @slots[index].alarm is not none and alarm.is_well_formed()
 
   @slots[index].alarm = alarm
-  rank(edit @openings, edit @deadlines, index, alarm.window)
+  update_trees(edit @openings, edit @deadlines, index, alarm.window)
 }
 
-fn Planner.release(edit self, index: u16) {
+fn Planner.vacate(edit self, index: u16) {
   proved require index < @slots.size and @slots[index].alarm is not none
 
   @slots[index].alarm = none
@@ -519,7 +519,7 @@ fn Planner.release(edit self, index: u16) {
   @slots[index].generation = generation.checked_add(1) else out_of_generations(generation)
   @size -= 1
   @vacant[@size] = index
-  rank(edit @openings, edit @deadlines, index, none)
+  update_trees(edit @openings, edit @deadlines, index, none)
 }
 
 // A slot that's used 2^63 times has to panic, since wrapping around would revive old handles. This
@@ -534,7 +534,7 @@ fn out_of_generations(generation: Int) -> never {
 
 // Brings both orderings up to date with a slot that has changed. It can't take the whole planner,
 // whose claims don't hold until it's done.
-fn rank(
+fn update_trees(
   edit openings: Tournament<u64>,
   edit deadlines: Tournament<Urgency>,
   index: u16,
@@ -598,11 +598,6 @@ spec fn Alarm.resumes(self, before: Alarm<Chore>, now: Int) -> Bool {
 pub spec fn Planner.has_expired(self, handle: Handle) -> Bool {
   handle.index < @slots.size and handle.generation < @slots[handle.index].generation
 }
-
-// The alarm that an undo would try to bring back.
-pub spec fn Planner.remembered(self) -> Alarm<Chore>? { @last_cancelled }
-
-pub spec fn Planner.kept(self) -> Tick? { @kept_deadline }
 
 pub spec fn Planner.has_deadline_at(self, time: Int) -> Bool {
   any handle: Handle { @get(handle) is some(alarm) and alarm.window.latest == time }
