@@ -307,8 +307,8 @@ pub fn Planner.move(edit self, handle: Handle, window: Window, now: Tick) fails 
   @schedule(handle.index, moved)
 }
 
-// Says what to do, given the hardware's limits. Do that, read the clock, and ask again. It reads
-// only the winners of the two trees, so it takes constant time.
+// Says what to do, by the first of the README's five rules that applies. Do that, read the clock,
+// and ask again. It reads only the winners of the two trees, so it takes constant time.
 pub fn Planner.next_action(self, now: Tick) -> Action {
   claim never allocates
   claim never panics
@@ -327,23 +327,29 @@ pub fn Planner.next_action(self, now: Tick) -> Action {
     :take_event => not @has_nothing_open(now)
   }
 
+  // Rule 1: the table is empty.
+  alarm = @slots[@most_urgent_slot()].alarm else return :sleep
+  urgent = alarm.window
   Limits { lag, shortest_sleep, longest_sleep } = @limits
-  urgent = @slots[@most_urgent_slot()].alarm else return :sleep
-  if urgent.window.earliest <= now { return :take_event }
 
-  // Times are compared by their distance from now, since a time plus a limit may overflow.
-  safe_sleep = urgent.window.latest - now - lag
-  if safe_sleep < shortest_sleep { return :stay_awake_until(urgent.window.earliest) }
+  // Rule 2: the most urgent alarm has yet to open, and its deadline is too near to sleep for. Times
+  // are compared by their distance from now, since a time plus a limit may overflow.
+  if now < urgent.earliest and urgent.latest - now - lag < shortest_sleep {
+    return :stay_awake_until(urgent.earliest)
+  }
 
+  // Rule 3: a window has opened. If it's the most urgent, there's no need to read the other tree.
+  if urgent.earliest <= now { return :take_event }
   opening = @first_opening()
   if opening <= now { return :take_event }
 
-  // Instant hardware would have woken at the kept deadline, and found this window open.
-  if @kept_deadline is some(kept) and opening <= kept and kept - now <= lag {
+  // Rule 4: instant hardware would have woken at the kept deadline, and found the next window open.
+  if @kept_deadline is some(deadline) and opening <= deadline and deadline - now <= lag {
     return :stay_awake_until(opening)
   }
 
-  :sleep_with_timer(now + min(safe_sleep, longest_sleep))
+  // Rule 5: sleep for as long as the soonest deadline and the hardware allow.
+  :sleep_with_timer(now + min(urgent.latest - now - lag, longest_sleep))
 }
 
 // Returns the soonest deadline, whatever the limits are, or none if the table is empty. That's when
@@ -358,10 +364,7 @@ pub fn Planner.next_wake(self) -> Tick? {
     some(time) => @has_deadline_at(time) and @has_nothing_overdue(time)
   }
 
-  spec soonest = @handle_at(@deadlines.winner())
-  prove identical(@get(soonest), @slots[soonest.index].alarm)
-
-  alarm = try @slots[@deadlines.winner()].alarm
+  alarm = try @slots[@most_urgent_slot()].alarm
   alarm.window.latest
 }
 
@@ -628,7 +631,7 @@ pub spec fn Planner.is_most_urgent(self, window: Window) -> Bool {
     }
 }
 
-// The first of these rules that applies gives the action, when the table isn't empty.
+// The README's rules 2 to 5 give this action, when the table isn't empty.
 spec fn Planner.calls_for(self, action: Action, urgent: Window, now: Int) -> Bool {
   Limits { lag, shortest_sleep, longest_sleep } = @limits
   if now < urgent.earliest and urgent.latest < now + lag + shortest_sleep {
