@@ -6,30 +6,54 @@ must only panic explicitly
 
 import ./wakeup { Alarm, Capacity, Event, Handle, Limits, Planner, Tick, Window }
 
+// Every call that can change a planner after setup. The laws all use this list, so a new call
+// that's added here comes under each of them.
 pub type Call =
-  | add(Alarm<Int>, Tick)
+  | add(Alarm<Int>)
+  | move(Handle, Window)
   | cancel(Handle)
-  | undo_cancel(Tick)
-  | move(Handle, Window, Tick)
-  | next_event(Tick)
+  | undo_cancel
   | clear
   | set_limits(Limits)
+  | next_event
 
-// Makes any call that can change a planner after setup. Returns the handle that its event named, if
-// it had one.
-pub fn make_call(edit planner: Planner<Int>, call: Call) -> Handle? {
+// A call, and what the clock reads when it's made. The times in a list needn't be in order.
+pub type TimedCall = (Call, Tick)
+
+pub type Outcome =
+  // An alarm was added, moved or brought back, and waits for this window under this handle.
+  | scheduled(Handle, Window)
+  | event(Event<Int>)
+
+// Returns none if the call neither gave an alarm a window nor took an event.
+pub fn make_call(edit planner: Planner<Int>, call: Call, now: Tick) -> Outcome? {
   claim never allocates
 
+  // Apart from an event, a call gives no alarm a window but the one that it returns.
+  claim every handle: Handle {
+    if call is not :next_event and planner.get(handle) is some(alarm) {
+      (old planner).get(handle) == alarm or result == :scheduled(handle, alarm.window)
+    }
+  }
+
   match call {
-    :add(alarm, now) => _ = planner.add(alarm, now) catch _ { return none }
+    :add(alarm) => {
+      handle = planner.add(alarm, now) catch _ { return none }
+      return :scheduled(handle, alarm.window)
+    }
+    :move(handle, window) => {
+      planner.move(handle, window, now) catch _ { return none }
+      return :scheduled(handle, window)
+    }
     :cancel(handle) => _ = planner.cancel(handle)
-    :undo_cancel(now) => _ = planner.undo_cancel(now) catch _ { return none }
-    :move(handle, window, now) => planner.move(handle, window, now) catch _ {}
-    :next_event(now) => match try planner.next_event(now) {
-      :fired(handle, _) | :missed(handle, _, _) => return handle
+    :undo_cancel => {
+      handle = planner.undo_cancel(now) catch _ { return none }
+      alarm = planner.get(handle) else never
+      return :scheduled(handle, alarm.window)
     }
     :clear => planner.clear()
     :set_limits(limits) => planner.set_limits(limits) catch _ {}
+    :next_event => return :event(try planner.next_event(now))
   }
 
   none
@@ -108,7 +132,7 @@ pub fn clearing_expires_every_handle(
   edit planner: Planner<Int>,
   alarm: Alarm<Int>?,
   now: Tick,
-  calls: [Call],
+  calls: [TimedCall],
 ) -> Handle {
   claim if succeeds {
     planner.has_expired(result)
@@ -118,10 +142,10 @@ pub fn clearing_expires_every_handle(
   }
 
   handle = if alarm is some(added) { planner.add(added, now) } else { planner.undo_cancel(now) }
-  for call in calls {
+  for (call, time) in calls {
     invariant planner.get(handle) is not none or planner.has_expired(handle)
 
-    _ = make_call(edit planner, call)
+    _ = make_call(edit planner, call, time)
   }
 
   planner.clear()
@@ -133,17 +157,20 @@ pub fn clearing_expires_every_handle(
 pub fn expired_handle_stays_harmless(
   edit planner: Planner<Int>,
   stale: Handle,
-  calls: [Call],
+  calls: [TimedCall],
   window: Window,
   now: Tick,
 ) -> ProofOnly<Bool> {
   proved require planner.has_expired(stale)
   claim result
 
-  for call in calls {
+  for (call, time) in calls {
     invariant planner.has_expired(stale)
 
-    if make_call(edit planner, call) == stale { return proof_only(false) }
+    outcome = make_call(edit planner, call, time)
+    if outcome is some(:event(:fired(named, _) | :missed(named, _, _))) and named == stale {
+      return proof_only(false)
+    }
   }
 
   spec before = planner
@@ -159,17 +186,17 @@ pub fn expired_handle_stays_harmless(
 // Makes any calls on a new planner, and returns how many alarms were brought back. That's none if
 // an undo brought one back when no cancel was left to undo, or said that none was left when one
 // was. Clearing leaves none.
-pub fn one_undo_for_each_cancel(capacity: Capacity, calls: [Call]) -> Int? {
-  claim result is some(undos) and undos <= calls.count(call => call is :cancel(_))
+pub fn one_undo_for_each_cancel(capacity: Capacity, calls: [TimedCall]) -> Int? {
+  claim result is some(undos) and undos <= calls.count(((call, _)) => call is :cancel(_))
 
   var planner = Planner<Int>.new(capacity), can_undo = false, undos = 0
-  for at, call in calls {
+  for at, (call, now) in calls {
     invariant can_undo == (planner.last_cancelled is not none)
-    invariant undos + Int(can_undo) <= calls[..at].count(made => made is :cancel(_))
+    invariant undos + Int(can_undo) <= calls[..at].count(((made, _)) => made is :cancel(_))
 
     match call {
       :cancel(handle) => if planner.cancel(handle) { can_undo = true }
-      :undo_cancel(now) => {
+      :undo_cancel => {
         _ = planner.undo_cancel(now) catch refusal {
           if can_undo == (refusal == :nothing_to_undo) { return none }
           continue
@@ -180,7 +207,7 @@ pub fn one_undo_for_each_cancel(capacity: Capacity, calls: [Call]) -> Int? {
         undos += 1
       }
       else => {
-        _ = make_call(edit planner, call)
+        _ = make_call(edit planner, call, now)
         if call is :clear { can_undo = false }
       }
     }
@@ -195,13 +222,13 @@ pub fn one_undo_for_each_cancel(capacity: Capacity, calls: [Call]) -> Int? {
 pub fn no_reported_window_comes_back(
   edit planner: Planner<Int>,
   first: Handle,
-  calls: [Call],
+  calls: [TimedCall],
 ) -> Int? {
   proved require planner.get(first) is not none
   claim result is not none
 
   var handle = first, is_last_cancelled = false, reported_until = -1, events = 0
-  for call in calls {
+  for (call, now) in calls {
     invariant planner.get(handle) is not none or planner.has_expired(handle)
     invariant if planner.get(handle) is some(alarm) { reported_until < alarm.window.earliest }
     invariant if is_last_cancelled {
@@ -211,13 +238,13 @@ pub fn no_reported_window_comes_back(
 
     match call {
       :cancel(named) => if planner.cancel(named) { is_last_cancelled = named == handle }
-      :undo_cancel(now) => {
+      :undo_cancel => {
         brought_back = planner.undo_cancel(now) catch _ { continue }
         if is_last_cancelled { handle = brought_back }
         is_last_cancelled = false
       }
-      :move(named, _, _) if named == handle => {}
-      :next_event(now) => {
+      :move(named, _) if named == handle => {}
+      :next_event => {
         (named, alarm, count) = match planner.next_event(now) else continue {
           :fired(named, alarm) => (named, alarm, 1)
           :missed(named, alarm, count) => (named, alarm, count)
@@ -228,7 +255,7 @@ pub fn no_reported_window_comes_back(
         reported_until = alarm.window.latest + (count - 1) * (alarm.period else 0)
         events += 1
       }
-      else => _ = make_call(edit planner, call)
+      else => _ = make_call(edit planner, call, now)
     }
   }
 
@@ -261,13 +288,7 @@ pub type PunctualWatch { planner: Planner<Int>, now: Tick }
   claim @planner.has_nothing_overdue(@now)
 
 pub type Step =
-  | add(Alarm<Int>)
-  | cancel(Handle)
-  | undo_cancel
-  | move(Handle, Window)
-  | clear
-  | set_limits(Limits)
-  | next_event
+  | call(Call)
   // The clock goes to this time, unless `next_wake` comes first.
   | sleep_until(Tick)
   // If it's told to wait, the clock goes to this time, but no further than the end of staying
@@ -284,13 +305,7 @@ pub fn PunctualWatch.apply(edit self, step: Step) -> Event<Int>? {
   claim never panics except [wakeup.out_of_generations]
 
   match step {
-    :add(alarm) => _ = @planner.add(alarm, @now) catch _ { return none }
-    :cancel(handle) => _ = @planner.cancel(handle)
-    :undo_cancel => _ = @planner.undo_cancel(@now) catch _ { return none }
-    :move(handle, window) => @planner.move(handle, window, @now) catch _ {}
-    :clear => @planner.clear()
-    :set_limits(limits) => @planner.set_limits(limits) catch _ {}
-    :next_event => return @planner.next_event(@now)
+    :call(call) => if make_call(edit @planner, call, @now) is some(:event(event)) { return event }
     :sleep_until(time) => @now = min(time, @planner.next_wake() else time)
     :do_as_told(time) => match @planner.next_action(@now) {
       :sleep => @now = time
@@ -426,39 +441,9 @@ pub fn slow_hardware_wakes_no_more(
   wakes
 }
 
-pub type Change = add(Alarm<Int>) | cancel(Handle) | undo_cancel | move(Handle, Window) | clear
-
-// Returns the window that the change gave to an alarm, if it gave one.
-fn make_change(edit planner: Planner<Int>, change: Change, now: Tick) -> Window? {
-  claim every handle: Handle {
-    if planner.get(handle) is some(alarm) {
-      (old planner).get(handle) == alarm or result == alarm.window
-    }
-  }
-
-  match change {
-    :add(alarm) => {
-      _ = planner.add(alarm, now) catch _ { return none }
-      return alarm.window
-    }
-    :cancel(handle) => _ = planner.cancel(handle)
-    :undo_cancel => {
-      handle = planner.undo_cancel(now) catch _ { return none }
-      return planner.get(handle)?.window
-    }
-    :move(handle, window) => {
-      planner.move(handle, window, now) catch _ { return none }
-      return window
-    }
-    :clear => planner.clear()
-  }
-
-  none
-}
-
-// What firmware may do when it keeps its limits, and its clock only goes forward.
+// What firmware may do when its clock only goes forward.
 pub type Turn =
-  | change(Change)
+  | call(Call)
   // If it's told to wait, it waits at most this many ticks, since a button may come first.
   | do_as_told(Tick)
   // It spends this many ticks on a chore.
@@ -466,8 +451,8 @@ pub type Turn =
 
 // Follows a watch from any time until it's told to sleep, and returns how long it waited. Its
 // chores take `slack` ticks at most, which is 0 if they're instant, and each window is as wide as
-// that plus the lag and the shortest sleep. This stops at a turn that would break either rule, or
-// that gives an alarm a window that has already opened.
+// that plus the lag and the shortest sleep. This stops at a turn that would break either rule,
+// that sets the limits, or that gives an alarm a window that has already opened.
 pub fn waits_between_sleeps(
   edit planner: Planner<Int>,
   start: Tick,
@@ -491,7 +476,8 @@ pub fn waits_between_sleeps(
     }
 
     match turn {
-      :change(change) => if make_change(edit planner, change, now) is some(window) {
+      :call(:set_limits(_)) => break
+      :call(call) => if make_call(edit planner, call, now) is some(:scheduled(_, window)) {
         spare = i128(window.latest) - window.earliest - slack - limits.lag - limits.shortest_sleep
         if window.earliest < now or spare < 0 { break }
       }
@@ -517,8 +503,8 @@ pub fn waits_between_sleeps(
 
 // Follows a watch whose chores take `slack` ticks at most in one wake-up. As the README advises,
 // that's part of its lag, and each window closes at least that long after it opens, and after it's
-// given. This stops at a turn that would break those rules. Returns how many alarms fired, or none
-// if a window closed without its firing.
+// given. This stops at a turn that would break those rules, or that sets the limits. Returns how
+// many alarms fired, or none if a window closed without its firing.
 pub fn slack_prevents_misses(
   edit planner: Planner<Int>,
   start: Tick,
@@ -541,8 +527,14 @@ pub fn slack_prevents_misses(
     }
 
     match turn {
-      :change(change) => if make_change(edit planner, change, now) is some(window) {
-        if window.latest - max(window.earliest, now) < slack { break }
+      :call(:set_limits(_)) => break
+      :call(call) => match make_call(edit planner, call, now) {
+        some(:scheduled(_, window)) => if window.latest - max(window.earliest, now) < slack {
+          break
+        }
+        some(:event(:fired(_, _))) => fired += 1
+        some(:event(:missed(_, _, _))) => return none
+        none => {}
       }
       :do_as_told(ticks) => match planner.next_action(now) {
         :sleep => {
@@ -618,11 +610,11 @@ spec fn has_wide_windows(planner: Planner<Int>, width: Int) -> Bool {
 }
 
 spec fn Step.changes(self, handle: Handle) -> Bool {
-  match self {
+  :call(call) = self else return false
+  match call {
     :cancel(named) | :move(named, _) => named == handle
     :clear => true
-    :add(_) | :undo_cancel | :set_limits(_) | :next_event | :sleep_until(_) | :do_as_told(_) =>
-      false
+    :add(_) | :undo_cancel | :set_limits(_) | :next_event => false
   }
 }
 

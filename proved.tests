@@ -5,7 +5,7 @@ const every_hundred = Alarm { chore: 0, window: Window { earliest: 10, latest: 2
 test "the punctual watch wakes early, is stopped at a deadline, and sets its clock back" {
   var watch = PunctualWatch.new(1, 0), steps = List<Step>()
   handle = watch.planner.add(every_hundred, 0)
-  for time in [5, 12, 999, 15, 215] { steps.append([:sleep_until(time), :next_event]) }
+  for time in [5, 12, 999, 15, 215] { steps.append([:sleep_until(time), :call(:next_event)]) }
   expect watch.firing_times(handle, every_hundred, steps) == [12, 120, 215]
 }
 
@@ -24,23 +24,24 @@ test "the planner beats a rival that wakes for each window" {
 
 test "the punctual watch starts over, and sleeps past the deadline that it cleared" {
   var watch = PunctualWatch.new(1, 0)
-  steps: List<Step> = [:add(every_hundred), :clear, :sleep_until(999)]
+  steps: List<Step> = [:call(:add(every_hundred)), :call(:clear), :sleep_until(999)]
   for step in steps { _ = watch.apply(step) }
   expect watch.now == 999
 }
 
 test "a handle that's been cleared stays harmless once its slot is used again" {
   var planner = Planner<Int>.new(1)
-  stale = clearing_expires_every_handle(edit planner, every_hundred, 0, [:next_event(20)])
-  _ = make_call(edit planner, :add(every_hundred, 0))
-  _ = make_call(edit planner, :cancel(stale))
-  expect make_call(edit planner, :next_event(20)) is some(named) and named != stale
+  stale = clearing_expires_every_handle(edit planner, every_hundred, 0, [(:next_event, 20)])
+  _ = make_call(edit planner, :add(every_hundred), 0)
+  _ = make_call(edit planner, :cancel(stale), 0)
+  outcome = make_call(edit planner, :next_event, 20)
+  expect outcome is some(:event(:fired(named, _))) and named != stale
 }
 
 test "a watch that does as it's told wakes early, then as late as it may, and stays awake" {
   var watch = PunctualWatch.new(1, 0), steps = List<Step>()
   handle = watch.planner.add(every_hundred, 0)
-  steps.push(:set_limits(Limits { lag: 15, shortest_sleep: 2, longest_sleep: 1000 }))
+  steps.push(:call(:set_limits(Limits { lag: 15, shortest_sleep: 2, longest_sleep: 1000 })))
   for time in [4, 999, 999, 999, 999, 205, 999, 999] { steps.push(:do_as_told(time)) }
   expect watch.firing_times(handle, every_hundred, steps) == [10, 120, 210]
 }
@@ -65,7 +66,12 @@ test "clearing makes the handle that an undo gave stale too" {
 test "the punctual watch is stopped at the deadline of an alarm that it brought back" {
   var watch = PunctualWatch.new(1, 0)
   handle = watch.planner.add(every_hundred, 0)
-  steps: List<Step> = [:cancel(handle), :sleep_until(150), :undo_cancel, :sleep_until(999)]
+  steps: List<Step> = [
+    :call(:cancel(handle)),
+    :sleep_until(150),
+    :call(:undo_cancel),
+    :sleep_until(999),
+  ]
   for step in steps { _ = watch.apply(step) }
   expect watch.now == 220
 }
@@ -83,20 +89,20 @@ fn first_handles(count: Size) -> List<Handle> {
 
 test "two of three cancels are undone, since the last is followed by a clearing" {
   handles = first_handles(3)
-  var calls: List<Call> = [:add(every_hundred, 0)]
+  var calls: List<TimedCall> = [(:add(every_hundred), 0)]
   for handle in handles[..2] {
-    calls.append([:cancel(handle), :undo_cancel(0), :undo_cancel(0)])
+    calls.append([(:cancel(handle), 0), (:undo_cancel, 0), (:undo_cancel, 0)])
   }
 
-  calls.append([:cancel(handles[2]), :clear, :undo_cancel(0)])
+  calls.append([(:cancel(handles[2]), 0), (:clear, 0), (:undo_cancel, 0)])
   expect one_undo_for_each_cancel(1, calls) == 2
 }
 
 test "an alarm is followed through two undos, on a clock that goes back" {
-  var planner = Planner<Int>.new(1), calls: List<Call> = [:next_event(15)]
+  var planner = Planner<Int>.new(1), calls: List<TimedCall> = [(:next_event, 15)]
   first = planner.add(every_hundred, 0)
   for handle in first_handles(2) {
-    calls.append([:cancel(handle), :undo_cancel(15), :next_event(15), :next_event(315)])
+    calls.append([(:cancel(handle), 15), (:undo_cancel, 15), (:next_event, 15), (:next_event, 315)])
   }
 
   // It fires at 15, misses two windows, and fires at 315.
@@ -109,9 +115,9 @@ test "a watch waits for its whole lag, in parts, and for alarms that it adds and
   _ = planner.add(every_hundred, 0)
   handle = planner.add(Alarm { chore: 1, window: Window { earliest: 20, latest: 25 } }, 0)
   var turns: List<Turn> = [
-    :change(:cancel(handle)),
-    :change(:add(Alarm { chore: 2, window: Window { earliest: 19, latest: 24 } })),
-    :change(:undo_cancel),
+    :call(:cancel(handle)),
+    :call(:add(Alarm { chore: 2, window: Window { earliest: 19, latest: 24 } })),
+    :call(:undo_cancel),
   ]
 
   turns.grow_by(9, :do_as_told(1))
