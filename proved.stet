@@ -59,6 +59,16 @@ pub fn make_call(edit planner: Planner<Int>, call: Call, now: Tick) -> Outcome? 
   none
 }
 
+// What a watch that has a clock may do next. Each time is a reading of that clock, and each law
+// says how far it lets the clock go.
+pub type Step =
+  | call(Call)
+  // It does what `next_action` says. If that's to wait, the clock goes to this time, as when a
+  // button is pressed, unless the wait has to end sooner.
+  | do_as_told(Tick)
+  // The clock goes to this time without `next_action` being asked, as during a chore.
+  | clock_goes_to(Tick)
+
 pub type CallName =
   | new
   | add_once
@@ -125,31 +135,27 @@ pub fn no_call_has_a_hidden_limit(
   }
 }
 
-// Clearing empties the table, and keeps its capacity. Any handle that's been given has then
-// expired, whatever calls came between. This gets one by adding the alarm, or with none, by an
-// undo.
+// Makes any calls, clears the table, and returns every handle that those calls gave. They've all
+// expired, and the table is empty and has the capacity that it had.
 pub fn clearing_expires_every_handle(
   edit planner: Planner<Int>,
-  alarm: Alarm<Int>?,
-  now: Tick,
   calls: [TimedCall],
-) -> Handle {
-  claim if succeeds {
-    planner.has_expired(result)
-      and planner.size == 0
-      and planner.capacity() == (old planner).capacity()
-      and planner.next_wake() is none
-  }
+) -> List<Handle> {
+  claim every handle in result { planner.has_expired(handle) }
+  claim planner.size == 0 and planner.next_wake() is none
+  claim planner.capacity() == (old planner).capacity()
 
-  handle = if alarm is some(added) { planner.add(added, now) } else { planner.undo_cancel(now) }
-  for (call, time) in calls {
-    invariant planner.get(handle) is not none or planner.has_expired(handle)
+  var given = List<Handle>()
+  for (call, now) in calls {
+    invariant every handle in given {
+      planner.get(handle) is not none or planner.has_expired(handle)
+    }
 
-    _ = make_call(edit planner, call, time)
+    if make_call(edit planner, call, now) is some(:scheduled(handle, _)) { given.push(handle) }
   }
 
   planner.clear()
-  handle
+  given
 }
 
 // Once an alarm is gone, its handle has expired. Whatever calls follow, no event names that handle,
@@ -287,14 +293,6 @@ pub fn wake_up_ends(edit planner: Planner<Int>, now: Tick) -> Int {
 pub type PunctualWatch { planner: Planner<Int>, now: Tick }
   claim @planner.has_nothing_overdue(@now)
 
-pub type Step =
-  | call(Call)
-  // The clock goes to this time, unless `next_wake` comes first.
-  | sleep_until(Tick)
-  // If it's told to wait, the clock goes to this time, but no further than the end of staying
-  // awake, or the lag after its timer. This step never looks at `next_wake`.
-  | do_as_told(Tick)
-
 pub fn PunctualWatch.new(capacity: Capacity, now: Tick) -> PunctualWatch {
   PunctualWatch { planner: Planner<Int>.new(capacity), now }
 }
@@ -306,7 +304,8 @@ pub fn PunctualWatch.apply(edit self, step: Step) -> Event<Int>? {
 
   match step {
     :call(call) => if make_call(edit @planner, call, @now) is some(:event(event)) { return event }
-    :sleep_until(time) => @now = min(time, @planner.next_wake() else time)
+    :clock_goes_to(time) => @now = min(time, @planner.next_wake() else time)
+    // This step never looks at `next_wake`, and may wake as much as the lag after its timer.
     :do_as_told(time) => match @planner.next_action(@now) {
       :sleep => @now = time
       :sleep_with_timer(timer) => @now = timer + min(time - timer, @planner.limits.lag)
@@ -441,31 +440,31 @@ pub fn slow_hardware_wakes_no_more(
   wakes
 }
 
-// What firmware may do when its clock only goes forward.
-pub type Turn =
-  | call(Call)
-  // If it's told to wait, it waits at most this many ticks, since a button may come first.
-  | do_as_told(Tick)
-  // It spends this many ticks on a chore.
-  | work(Tick)
+// Both laws are for a watch that keeps its limits, and whose clock only goes forward.
+fn is_steady(step: Step, now: Tick) -> Bool {
+  match step {
+    :call(call) => call is not :set_limits(_)
+    :do_as_told(time) | :clock_goes_to(time) => now <= time
+  }
+}
 
 // Follows a watch from any time until it's told to sleep, and returns how long it waited. Its
-// chores take `slack` ticks at most, which is 0 if they're instant, and each window is as wide as
-// that plus the lag and the shortest sleep. This stops at a turn that would break either rule,
-// that sets the limits, or that gives an alarm a window that has already opened.
+// chores take `slack` ticks at most, which is 0 if they're instant. Each window is as wide as that
+// plus the lag and the shortest sleep, and hasn't already opened when it's given. This stops at a
+// step that would break those rules.
 pub fn waits_between_sleeps(
   edit planner: Planner<Int>,
   start: Tick,
   slack: Tick,
-  turns: [Turn],
+  steps: [Step],
 ) -> Int {
   proved require has_wide_windows(planner, slack + least_width(planner.limits))
   claim result <= (old planner).limits.lag
 
   limits = planner.limits
   var now = start, waited = 0, busy = 0
-  for turn in turns {
-    invariant planner.limits == limits and waited <= limits.lag and busy <= slack
+  for step in steps {
+    invariant planner.limits == limits and waited <= limits.lag and 0 <= busy <= slack
     invariant has_wide_windows(planner, slack + least_width(limits))
 
     // After a wait, only chores keep an alarm from firing as it opens, so it fires too early for
@@ -475,25 +474,25 @@ pub fn waits_between_sleeps(
         and if planner.kept_deadline is some(kept) { waited + kept - now <= limits.lag }
     }
 
-    match turn {
-      :call(:set_limits(_)) => break
+    if not is_steady(step, now) { break }
+    match step {
       :call(call) => if make_call(edit planner, call, now) is some(:scheduled(_, window)) {
         spare = i128(window.latest) - window.earliest - slack - limits.lag - limits.shortest_sleep
         if window.earliest < now or spare < 0 { break }
       }
-      :do_as_told(ticks) => match planner.next_action(now) {
+      :do_as_told(time) => match planner.next_action(now) {
         :sleep | :sleep_with_timer(_) => break
-        :stay_awake_until(time) => {
-          wait = min(ticks, time - now)
+        :stay_awake_until(end) => {
+          wait = min(time, end) - now
           waited += wait
           now += wait
         }
         :take_event => _ = planner.next_event(now)
       }
-      :work(ticks) => {
-        if ticks > slack - busy { break }
-        now = now.checked_add(ticks) else break
-        busy += ticks
+      :clock_goes_to(time) => {
+        if time - now > slack - busy { break }
+        busy += time - now
+        now = time
       }
     }
   }
@@ -503,13 +502,13 @@ pub fn waits_between_sleeps(
 
 // Follows a watch whose chores take `slack` ticks at most in one wake-up. As the README advises,
 // that's part of its lag, and each window closes at least that long after it opens, and after it's
-// given. This stops at a turn that would break those rules, or that sets the limits. Returns how
+// given. This stops at a step that would break those rules, or that sets the limits. Returns how
 // many alarms fired, or none if a window closed without its firing.
 pub fn slack_prevents_misses(
   edit planner: Planner<Int>,
   start: Tick,
   slack: Tick,
-  turns: [Turn],
+  steps: [Step],
 ) -> Int? {
   proved require slack <= planner.limits.lag and has_wide_windows(planner, slack)
   proved require planner.has_nothing_overdue(start + slack)
@@ -517,7 +516,7 @@ pub fn slack_prevents_misses(
 
   hardware_lag = planner.limits.lag - slack
   var now = start, busy = 0, fired = 0
-  for turn in turns {
+  for step in steps {
     invariant planner.limits.lag == hardware_lag + slack and has_wide_windows(planner, slack)
 
     // There's time for the rest of this wake-up's chores before any deadline.
@@ -526,8 +525,8 @@ pub fn slack_prevents_misses(
       if planner.get(handle) is some(alarm) { now + slack - busy <= alarm.window.latest }
     }
 
-    match turn {
-      :call(:set_limits(_)) => break
+    if not is_steady(step, now) { break }
+    match step {
       :call(call) => match make_call(edit planner, call, now) {
         some(:scheduled(_, window)) => if window.latest - max(window.earliest, now) < slack {
           break
@@ -536,30 +535,30 @@ pub fn slack_prevents_misses(
         some(:event(:missed(_, _, _))) => return none
         none => {}
       }
-      :do_as_told(ticks) => match planner.next_action(now) {
+      :do_as_told(time) => match planner.next_action(now) {
         :sleep => {
-          now = now.checked_add(ticks) else break
+          now = time
           busy = 0
         }
         :sleep_with_timer(timer) => {
-          now += min(ticks, timer + hardware_lag - now)
+          now = min(time, timer + hardware_lag)
           busy = 0
         }
-        :stay_awake_until(time) => {
+        :stay_awake_until(end) => {
           // The wait ends by the time that the most urgent window opens.
-          prove planner.has_nothing_overdue(time + slack)
+          prove planner.has_nothing_overdue(end + slack)
 
-          now += min(ticks, time - now)
+          now = min(time, end)
         }
         :take_event => {
           some(:fired(_, _)) = planner.next_event(now) else return none
           fired += 1
         }
       }
-      :work(ticks) => {
-        if ticks > slack - busy { break }
-        now = now.checked_add(ticks) else break
-        busy += ticks
+      :clock_goes_to(time) => {
+        if time - now > slack - busy { break }
+        busy += time - now
+        now = time
       }
     }
 

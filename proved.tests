@@ -5,7 +5,7 @@ const every_hundred = Alarm { chore: 0, window: Window { earliest: 10, latest: 2
 test "the punctual watch wakes early, is stopped at a deadline, and sets its clock back" {
   var watch = PunctualWatch.new(1, 0), steps = List<Step>()
   handle = watch.planner.add(every_hundred, 0)
-  for time in [5, 12, 999, 15, 215] { steps.append([:sleep_until(time), :call(:next_event)]) }
+  for time in [5, 12, 999, 15, 215] { steps.append([:clock_goes_to(time), :call(:next_event)]) }
   expect watch.firing_times(handle, every_hundred, steps) == [12, 120, 215]
 }
 
@@ -24,14 +24,15 @@ test "the planner beats a rival that wakes for each window" {
 
 test "the punctual watch starts over, and sleeps past the deadline that it cleared" {
   var watch = PunctualWatch.new(1, 0)
-  steps: List<Step> = [:call(:add(every_hundred)), :call(:clear), :sleep_until(999)]
+  steps: List<Step> = [:call(:add(every_hundred)), :call(:clear), :clock_goes_to(999)]
   for step in steps { _ = watch.apply(step) }
   expect watch.now == 999
 }
 
 test "a handle that's been cleared stays harmless once its slot is used again" {
   var planner = Planner<Int>.new(1)
-  stale = clearing_expires_every_handle(edit planner, every_hundred, 0, [(:next_event, 20)])
+  calls: List<TimedCall> = [(:add(every_hundred), 0), (:next_event, 20)]
+  [stale] = clearing_expires_every_handle(edit planner, calls) else panic("expected one handle")
   _ = make_call(edit planner, :add(every_hundred), 0)
   _ = make_call(edit planner, :cancel(stale), 0)
   outcome = make_call(edit planner, :next_event, 20)
@@ -59,8 +60,8 @@ test "clearing makes the handle that an undo gave stale too" {
   var planner = Planner<Int>.new(1)
   handle = planner.add(every_hundred, 0)
   expect planner.cancel(handle)
-  stale = clearing_expires_every_handle(edit planner, none, 0, [])
-  expect stale != handle and planner.get(stale) is none
+  given = clearing_expires_every_handle(edit planner, [(:undo_cancel, 0)])
+  expect given is [stale] and stale != handle and planner.get(stale) is none
 }
 
 test "the punctual watch is stopped at the deadline of an alarm that it brought back" {
@@ -68,9 +69,9 @@ test "the punctual watch is stopped at the deadline of an alarm that it brought 
   handle = watch.planner.add(every_hundred, 0)
   steps: List<Step> = [
     :call(:cancel(handle)),
-    :sleep_until(150),
+    :clock_goes_to(150),
     :call(:undo_cancel),
-    :sleep_until(999),
+    :clock_goes_to(999),
   ]
   for step in steps { _ = watch.apply(step) }
   expect watch.now == 220
@@ -114,23 +115,23 @@ test "a watch waits for its whole lag, in parts, and for alarms that it adds and
   planner.set_limits(Limits { lag: 3, shortest_sleep: 2, longest_sleep: 1000 })
   _ = planner.add(every_hundred, 0)
   handle = planner.add(Alarm { chore: 1, window: Window { earliest: 20, latest: 25 } }, 0)
-  var turns: List<Turn> = [
+  var steps: List<Step> = [
     :call(:cancel(handle)),
     :call(:add(Alarm { chore: 2, window: Window { earliest: 19, latest: 24 } })),
     :call(:undo_cancel),
   ]
 
-  turns.grow_by(9, :do_as_told(1))
-  expect waits_between_sleeps(edit planner, 17, 0, turns) == 3 and planner.size == 1
+  for time in [17, 18, 19, 19, 20, 20, 21] { steps.push(:do_as_told(time)) }
+  expect waits_between_sleeps(edit planner, 17, 0, steps) == 3 and planner.size == 1
 }
 
 test "a watch spends all its slack in each wake-up, and wakes as late as its hardware may" {
-  var planner = Planner<Int>.new(2), turns = List<Turn>()
+  var planner = Planner<Int>.new(2), steps = List<Step>()
   planner.set_limits(Limits { lag: 3 + 6, shortest_sleep: 2, longest_sleep: 1000 })
   for _ in 0..2 { _ = planner.add(every_hundred, 0) }
-  for _ in 0..3 {
-    turns.append([:do_as_told(999), :do_as_told(0), :work(6), :do_as_told(0)])
+  for deadline in [20, 120, 220] {
+    steps.append([:do_as_told(999), :do_as_told(999), :clock_goes_to(deadline), :do_as_told(999)])
   }
 
-  expect slack_prevents_misses(edit planner, 0, 6, turns) == 6
+  expect slack_prevents_misses(edit planner, 0, 6, steps) == 6
 }
