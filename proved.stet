@@ -4,269 +4,11 @@
 // of firmware prove their guards again, and fail if it couldn't.
 must only panic explicitly
 
-import ./wakeup { Alarm, Capacity, Event, Handle, Limits, Planner, Tick, Window }
-
-// Every call that can change a planner after setup. The laws all use this list, so a new call
-// that's added here comes under each of them.
-pub type Call =
-  | add(Alarm<Int>)
-  | move(Handle, Window)
-  | cancel(Handle)
-  | undo_cancel
-  | clear
-  | set_limits(Limits)
-  | next_event
-
-// A call, and what the clock reads when it's made. The times in a list needn't be in order.
-pub type TimedCall = (Call, Tick)
-
-pub type Outcome =
-  // An alarm was added, moved or brought back, and waits for this window under this handle.
-  | scheduled(Handle, Window)
-  | event(Event<Int>)
-
-// Returns none if the call neither gave an alarm a window nor took an event.
-pub fn make_call(edit planner: Planner<Int>, call: Call, now: Tick) -> Outcome? {
-  claim never allocates
-
-  // Apart from an event, a call gives no alarm a window but the one that it returns.
-  claim every handle: Handle {
-    if call is not :next_event and planner.get(handle) is some(alarm) {
-      (old planner).get(handle) == alarm or result == :scheduled(handle, alarm.window)
-    }
-  }
-
-  match call {
-    :add(alarm) => {
-      handle = planner.add(alarm, now) catch _ { return none }
-      return :scheduled(handle, alarm.window)
-    }
-    :move(handle, window) => {
-      planner.move(handle, window, now) catch _ { return none }
-      return :scheduled(handle, window)
-    }
-    :cancel(handle) => _ = planner.cancel(handle)
-    :undo_cancel => {
-      handle = planner.undo_cancel(now) catch _ { return none }
-      alarm = planner.get(handle) else never
-      return :scheduled(handle, alarm.window)
-    }
-    :clear => planner.clear()
-    :set_limits(limits) => planner.set_limits(limits) catch _ {}
-    :next_event => return :event(try planner.next_event(now))
-  }
-
-  none
-}
-
-// What a watch that has a clock may do next. Each time is a reading of that clock, and each law
-// says how far it lets the clock go.
-pub type Step =
-  | call(Call)
-  // It does what `next_action` says. If that's to wait, the clock goes to this time, as when a
-  // button is pressed, unless the wait has to end sooner.
-  | do_as_told(Tick)
-  // The clock goes to this time without `next_action` being asked, as during a chore.
-  | clock_goes_to(Tick)
-
-pub type CallName =
-  | new
-  | add_once
-  | add_repeating
-  | cancel
-  | undo_cancel
-  | clear
-  | move
-  | get
-  | capacity
-  | next_wake
-  | next_event
-  | set_limits
-  | next_action
-
-// These limits are the README's, written out again so that nothing in wakeup.stet can narrow them.
-pub data Numbers {
-  capacity: Int,
-  chore: Int,
-  earliest: Int,
-  latest: Int,
-  period: Int,
-  now: Int,
-  lag: Int,
-  shortest_sleep: Int,
-  longest_sleep: Int,
-}
-  where 1 <= capacity <= 65_536
-    and earliest >= 0
-    and latest >= 0
-    and period >= 0
-    and now >= 0
-    and lag >= 0
-    and shortest_sleep >= 0
-    and longest_sleep >= 0
-
-// A function's own `claim never panics` takes its `require` lines and its types for granted. So
-// this stands where firmware does, and makes every call from plain numbers.
-pub fn no_call_has_a_hidden_limit(
-  edit planner: Planner<Int>,
-  call: CallName,
-  handle: Handle,
-  numbers: Numbers,
-) {
-  claim never panics except [wakeup.out_of_generations]
-
-  Numbers { capacity, chore, earliest, latest, period, now, lag, shortest_sleep, longest_sleep } =
-    numbers
-  window = Window { earliest, latest }
-  match call {
-    :new => _ = Planner<Int>.new(capacity)
-    :add_once => _ = planner.add(Alarm { chore, window }, now) catch _ { return }
-    :add_repeating => _ = planner.add(Alarm { chore, window, period }, now) catch _ { return }
-    :cancel => _ = planner.cancel(handle)
-    :undo_cancel => _ = planner.undo_cancel(now) catch _ { return }
-    :clear => planner.clear()
-    :move => planner.move(handle, window, now) catch _ {}
-    :get => _ = planner.get(handle)
-    :capacity => _ = planner.capacity()
-    :next_wake => _ = planner.next_wake()
-    :next_event => _ = planner.next_event(now)
-    :set_limits => planner.set_limits(Limits { lag, shortest_sleep, longest_sleep }) catch _ {}
-    :next_action => _ = planner.next_action(now)
-  }
-}
-
-// Makes any calls, clears the table, and returns every handle that those calls gave. They've all
-// expired, and the table is empty and has the capacity that it had.
-pub fn clearing_expires_every_handle(
-  edit planner: Planner<Int>,
-  calls: [TimedCall],
-) -> List<Handle> {
-  claim every handle in result { planner.has_expired(handle) }
-  claim planner.size == 0 and planner.next_wake() is none
-  claim planner.capacity() == (old planner).capacity()
-
-  var given = List<Handle>()
-  for (call, now) in calls {
-    invariant every handle in given {
-      planner.get(handle) is not none or planner.has_expired(handle)
-    }
-
-    if make_call(edit planner, call, now) is some(:scheduled(handle, _)) { given.push(handle) }
-  }
-
-  planner.clear()
-  given
-}
-
-// Once an alarm is gone, its handle has expired. Whatever calls follow, no event names that handle,
-// and using it changes nothing.
-pub fn expired_handle_stays_harmless(
-  edit planner: Planner<Int>,
-  stale: Handle,
-  calls: [TimedCall],
-  window: Window,
-  now: Tick,
-) -> ProofOnly<Bool> {
-  proved require planner.has_expired(stale)
-  claim result
-
-  for (call, time) in calls {
-    invariant planner.has_expired(stale)
-
-    outcome = make_call(edit planner, call, time)
-    if outcome is some(:event(:fired(named, _) | :missed(named, _, _))) and named == stale {
-      return proof_only(false)
-    }
-  }
-
-  spec before = planner
-
-  was_cancelled = planner.cancel(stale)
-  planner.move(stale, window, now) catch refusal {
-    return proof_only(not was_cancelled and refusal == :stale_handle and identical(planner, before))
-  }
-
-  proof_only(false)
-}
-
-// Makes any calls on a new planner, and returns how many alarms were brought back. That's none if
-// an undo brought one back when no cancel was left to undo, or said that none was left when one
-// was. Clearing leaves none.
-pub fn one_undo_for_each_cancel(capacity: Capacity, calls: [TimedCall]) -> Int? {
-  claim result is some(undos) and undos <= calls.count(((call, _)) => call is :cancel(_))
-
-  var planner = Planner<Int>.new(capacity), can_undo = false, undos = 0
-  for at, (call, now) in calls {
-    invariant can_undo == (planner.last_cancelled is not none)
-    invariant undos + Int(can_undo) <= calls[..at].count(((made, _)) => made is :cancel(_))
-
-    match call {
-      :cancel(handle) => if planner.cancel(handle) { can_undo = true }
-      :undo_cancel => {
-        _ = planner.undo_cancel(now) catch refusal {
-          if can_undo == (refusal == :nothing_to_undo) { return none }
-          continue
-        }
-
-        if not can_undo { return none }
-        can_undo = false
-        undos += 1
-      }
-      else => {
-        _ = make_call(edit planner, call, now)
-        if call is :clear { can_undo = false }
-      }
-    }
-  }
-
-  undos
-}
-
-// Follows one alarm through any calls that don't move it, however often it's cancelled and brought
-// back. Returns how many events it had, or none if one was about a window that didn't open after
-// all that had fired or been reported missed.
-pub fn no_reported_window_comes_back(
-  edit planner: Planner<Int>,
-  first: Handle,
-  calls: [TimedCall],
-) -> Int? {
-  proved require planner.get(first) is not none
-  claim result is not none
-
-  var handle = first, is_last_cancelled = false, reported_until = -1, events = 0
-  for (call, now) in calls {
-    invariant planner.get(handle) is not none or planner.has_expired(handle)
-    invariant if planner.get(handle) is some(alarm) { reported_until < alarm.window.earliest }
-    invariant if is_last_cancelled {
-      planner.has_expired(handle)
-        and if planner.last_cancelled is some(alarm) { reported_until < alarm.window.earliest }
-    }
-
-    match call {
-      :cancel(named) => if planner.cancel(named) { is_last_cancelled = named == handle }
-      :undo_cancel => {
-        brought_back = planner.undo_cancel(now) catch _ { continue }
-        if is_last_cancelled { handle = brought_back }
-        is_last_cancelled = false
-      }
-      :move(named, _) if named == handle => {}
-      :next_event => {
-        (named, alarm, count) = match planner.next_event(now) else continue {
-          :fired(named, alarm) => (named, alarm, 1)
-          :missed(named, alarm, count) => (named, alarm, count)
-        }
-
-        if named != handle { continue }
-        if alarm.window.earliest <= reported_until { return none }
-        reported_until = alarm.window.latest + (count - 1) * (alarm.period else 0)
-        events += 1
-      }
-      else => _ = make_call(edit planner, call, now)
-    }
-  }
-
-  events
-}
+import ./laws/firmware { Step, make_call }
+import ./laws/handles
+import ./laws/ranges
+import ./laws/undo
+import ./wakeup { Alarm, Capacity, Event, Handle, Limits, Planner, Tick }
 
 // A wake-up at any time, however early or late, ends after at most twice as many events as there
 // are alarms. It leaves nothing open, so the watch can then sleep for at least a tick.
@@ -326,7 +68,7 @@ pub fn PunctualWatch.firing_times(
   steps: [Step],
 ) -> List<Tick> {
   proved require @planner.get(handle) == alarm
-  proved require every step in steps { not step.changes(handle) }
+  proved require every step in steps { not disturbs(step, handle) }
 
   // The nth firing is inside the nth window, so no window has two.
   claim every n, time in result {
@@ -608,8 +350,9 @@ spec fn has_wide_windows(planner: Planner<Int>, width: Int) -> Bool {
   }
 }
 
-spec fn Step.changes(self, handle: Handle) -> Bool {
-  :call(call) = self else return false
+// The step cancels, moves or clears this alarm.
+spec fn disturbs(step: Step, handle: Handle) -> Bool {
+  :call(call) = step else return false
   match call {
     :cancel(named) | :move(named, _) => named == handle
     :clear => true

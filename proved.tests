@@ -1,6 +1,7 @@
 // A watch that did nothing would satisfy some of the laws, so check that theirs really run.
 
-const every_hundred = Alarm { chore: 0, window: Window { earliest: 10, latest: 20 }, period: 100 }
+import ./laws/helpers { every_hundred }
+import ./wakeup { Window }
 
 test "the punctual watch wakes early, is stopped at a deadline, and sets its clock back" {
   var watch = PunctualWatch.new(1, 0), steps = List<Step>()
@@ -29,16 +30,6 @@ test "the punctual watch starts over, and sleeps past the deadline that it clear
   expect watch.now == 999
 }
 
-test "a handle that's been cleared stays harmless once its slot is used again" {
-  var planner = Planner<Int>.new(1)
-  calls: List<TimedCall> = [(:add(every_hundred), 0), (:next_event, 20)]
-  [stale] = clearing_expires_every_handle(edit planner, calls) else panic("expected one handle")
-  _ = make_call(edit planner, :add(every_hundred), 0)
-  _ = make_call(edit planner, :cancel(stale), 0)
-  outcome = make_call(edit planner, :next_event, 20)
-  expect outcome is some(:event(:fired(named, _))) and named != stale
-}
-
 test "a watch that does as it's told wakes early, then as late as it may, and stays awake" {
   var watch = PunctualWatch.new(1, 0), steps = List<Step>()
   handle = watch.planner.add(every_hundred, 0)
@@ -56,14 +47,6 @@ test "slow hardware beats that rival too, apart from the sleeps that are cut sho
   expect slow_hardware_wakes_no_more(edit planner, 0, 300, [3, 0, 99], [10, 50, 110, 210]) == wakes
 }
 
-test "clearing makes the handle that an undo gave stale too" {
-  var planner = Planner<Int>.new(1)
-  handle = planner.add(every_hundred, 0)
-  expect planner.cancel(handle)
-  given = clearing_expires_every_handle(edit planner, [(:undo_cancel, 0)])
-  expect given is [stale] and stale != handle and planner.get(stale) is none
-}
-
 test "the punctual watch is stopped at the deadline of an alarm that it brought back" {
   var watch = PunctualWatch.new(1, 0)
   handle = watch.planner.add(every_hundred, 0)
@@ -75,39 +58,6 @@ test "the punctual watch is stopped at the deadline of an alarm that it brought 
   ]
   for step in steps { _ = watch.apply(step) }
   expect watch.now == 220
-}
-
-// A new planner of one slot gives these same handles, one after the other.
-fn first_handles(count: Size) -> List<Handle> {
-  var planner = Planner<Int>.new(1), handles = List<Handle>()
-  for _ in 0..count {
-    handles.push(planner.add(every_hundred, 0))
-    planner.clear()
-  }
-
-  handles
-}
-
-test "two of three cancels are undone, since the last is followed by a clearing" {
-  handles = first_handles(3)
-  var calls: List<TimedCall> = [(:add(every_hundred), 0)]
-  for handle in handles[..2] {
-    calls.append([(:cancel(handle), 0), (:undo_cancel, 0), (:undo_cancel, 0)])
-  }
-
-  calls.append([(:cancel(handles[2]), 0), (:clear, 0), (:undo_cancel, 0)])
-  expect one_undo_for_each_cancel(1, calls) == 2
-}
-
-test "an alarm is followed through two undos, on a clock that goes back" {
-  var planner = Planner<Int>.new(1), calls: List<TimedCall> = [(:next_event, 15)]
-  first = planner.add(every_hundred, 0)
-  for handle in first_handles(2) {
-    calls.append([(:cancel(handle), 15), (:undo_cancel, 15), (:next_event, 15), (:next_event, 315)])
-  }
-
-  // It fires at 15, misses two windows, and fires at 315.
-  expect no_reported_window_comes_back(edit planner, first, calls) == 3
 }
 
 test "a watch waits for its whole lag, in parts, and for alarms that it adds and brings back" {
