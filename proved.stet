@@ -4,183 +4,13 @@
 // of firmware prove their guards again, and fail if it couldn't.
 must only panic explicitly
 
+import ./laws/fewest
+import ./laws/firing
 import ./laws/firmware { Step, make_call }
 import ./laws/handles
 import ./laws/ranges
 import ./laws/undo
-import ./wakeup { Alarm, Capacity, Event, Handle, Limits, Planner, Tick }
-
-// A wake-up at any time, however early or late, ends after at most twice as many events as there
-// are alarms. It leaves nothing open, so the watch can then sleep for at least a tick.
-pub fn wake_up_ends(edit planner: Planner<Int>, now: Tick) -> Int {
-  claim terminates
-  claim result <= 2 * (old planner).size
-  claim planner.has_nothing_open(now)
-  claim if planner.next_wake() is some(time) { now < time }
-
-  var events = 0
-  while planner.next_event(now) is not none {
-    invariant events + planner.most_events_left(now) <= 2 * (old planner).size
-    decreases planner.most_events_left(now)
-
-    events += 1
-  }
-
-  events
-}
-
-// A watch that does as `next_action` tells it, or else never sleeps past `next_wake`. It may do
-// anything else, such as waking early, changing alarms or limits in the middle of a wake-up, or
-// setting its clock back.
-pub type PunctualWatch { planner: Planner<Int>, now: Tick }
-  claim @planner.has_nothing_overdue(@now)
-
-pub fn PunctualWatch.new(capacity: Capacity, now: Tick) -> PunctualWatch {
-  PunctualWatch { planner: Planner<Int>.new(capacity), now }
-}
-
-// A punctual watch never misses an alarm.
-pub fn PunctualWatch.apply(edit self, step: Step) -> Event<Int>? {
-  claim result is not some(:missed(_, _, _))
-  claim never panics except [wakeup.out_of_generations]
-
-  match step {
-    :call(call) => if make_call(edit @planner, call, @now) is some(:event(event)) { return event }
-    :clock_goes_to(time) => @now = min(time, @planner.next_wake() else time)
-    // This step never looks at `next_wake`, and may wake as much as the lag after its timer.
-    :do_as_told(time) => match @planner.next_action(@now) {
-      :sleep => @now = time
-      :sleep_with_timer(timer) => @now = timer + min(time - timer, @planner.limits.lag)
-      :stay_awake_until(end) => @now = min(time, end)
-      :take_event => return @planner.next_event(@now)
-    }
-  }
-
-  none
-}
-
-// Returns the times at which one alarm fired, during any steps that don't cancel, move or clear it.
-// It fires exactly once in each window. After a move, this holds again from the new window.
-pub fn PunctualWatch.firing_times(
-  edit self,
-  handle: Handle,
-  alarm: Alarm<Int>,
-  steps: [Step],
-) -> List<Tick> {
-  proved require @planner.get(handle) == alarm
-  proved require every step in steps { not disturbs(step, handle) }
-
-  // The nth firing is inside the nth window, so no window has two.
-  claim every n, time in result {
-    has_window(alarm, n) and opening(alarm, n) <= time <= deadline(alarm, n)
-  }
-
-  // No window has closed without its firing.
-  claim if has_window(alarm, result.size) { @now <= deadline(alarm, result.size) }
-
-  var times = List<Tick>()
-  for step in steps {
-    invariant waits_for_window(@planner, handle, alarm, times.size)
-
-    if @apply(step) is some(:fired(named, _)) and named == handle { times.push(@now) }
-  }
-
-  times
-}
-
-// Wakes at each `next_wake` up to `until`, and returns how many times, or none if it missed an
-// alarm. It serves every window that closes by then, and no rival plan does so in fewer wake-ups.
-pub fn wakes_fewest_times(edit planner: Planner<Int>, until: Tick, rival: [Tick]) -> Int? {
-  proved require serves_all(rival, planner, until)
-  claim terminates
-  claim result is some(count) and count <= rival.size
-  claim if planner.next_wake() is some(time) { until < time }
-
-  var wakes = 0
-  spec var previous = -1
-  while planner.next_wake() is some(now) and now <= until {
-    invariant serves_all(rival, planner, until) and planner.has_nothing_open(previous)
-    invariant previous <= until and wakes <= rival.count(time => time <= previous)
-    decreases until - previous
-
-    // This is the deadline of a window that opened after the previous wake-up. The rival has to
-    // wake in that window too.
-    prove any time in rival { previous < time <= now }
-
-    while planner.next_event(now) is some(event) {
-      invariant serves_all(rival, planner, until) and planner.has_nothing_overdue(now)
-      decreases planner.most_events_left(now)
-
-      :fired(handle, alarm) = event else return none
-      proof serves_the_rest(rival, alarm, planner.get(handle), until)
-    }
-
-    wakes += 1
-    spec previous = now
-  }
-
-  wakes
-}
-
-// Runs the README's loop from `start`, until it has served every window that closes by `until`.
-// Each sleep overruns by the next of `delays`, up to the lag. Returns how many times it woke, apart
-// from sleeps that the longest sleep cut short, or none if it missed an alarm or was told to do
-// something useless. No rival plan for instant hardware takes fewer wake-ups.
-pub fn slow_hardware_wakes_no_more(
-  edit planner: Planner<Int>,
-  start: Tick,
-  until: Tick,
-  delays: [Tick],
-  rival: [Tick],
-) -> Int? {
-  proved require planner.has_nothing_overdue(start) and serves_all(rival, planner, until)
-  claim terminates
-  claim result is some(count) and count <= rival.size
-  claim if planner.next_wake() is some(time) { until < time }
-
-  limits = planner.limits
-  var now = start, sleeps = 0, wakes = 0
-
-  // The deadline that the latest full sleep was for.
-  spec var previous = -1
-  while planner.next_wake() is some(deadline) and deadline <= until {
-    invariant planner.limits == limits and planner.has_nothing_overdue(now)
-    invariant serves_all(rival, planner, until)
-    invariant previous <= now + limits.lag and wakes <= rival.count(time => time <= previous)
-    invariant planner.has_nothing_overdue(previous)
-
-    // Until that deadline, its alarm has yet to fire, or the watch has kept one that's no sooner.
-    invariant previous <= now
-      or planner.has_deadline_at(previous)
-      or (planner.kept_deadline is some(kept) and previous <= kept <= now + limits.lag)
-    decreases (until - now, planner.most_events_left(now))
-
-    match planner.next_action(now) {
-      :sleep => return none
-      :sleep_with_timer(timer) => {
-        is_cut_short = limits.longest_sleep < deadline - limits.lag - now
-        if not is_cut_short {
-          // This deadline's window opens after the previous deadline, or the watch would have
-          // stayed awake for it. The rival has to wake in that window too.
-          prove any time in rival { previous < time <= deadline }
-
-          wakes += 1
-          spec previous = deadline
-        }
-
-        now = timer + min(delays.get(sleeps) else 0, limits.lag)
-        sleeps += 1
-      }
-      :stay_awake_until(time) => now = time
-      :take_event => {
-        some(:fired(handle, alarm)) = planner.next_event(now) else return none
-        proof serves_the_rest(rival, alarm, planner.get(handle), until)
-      }
-    }
-  }
-
-  wakes
-}
+import ./wakeup { Handle, Limits, Planner, Tick }
 
 // Both laws are for a watch that keeps its limits, and whose clock only goes forward.
 fn is_steady(step: Step, now: Tick) -> Bool {
@@ -310,37 +140,6 @@ pub fn slack_prevents_misses(
   fired
 }
 
-// Once an alarm has fired, its window n is the one that was n + 1.
-proof fn serves_the_rest(plan: [Tick], alarm: Alarm<Int>, rest: Alarm<Int>?, until: Int) {
-  require serves(plan, alarm, until)
-  require if rest is some(next) { (alarm.period else 0) > 0 and is_at_window(next, alarm, 1) }
-  claim if rest is some(next) { serves(plan, next, until) }
-
-  if rest is some(next) {
-    prove every n: Int { serves_window(plan, next, n, until) } by {
-      if has_window(next, n) { prove serves_window(plan, alarm, n + 1, until) }
-    }
-  }
-}
-
-// A plan is a list of times to wake at, in any order. It serves the alarms if it has a time in each
-// of their windows that closes by `until`.
-spec fn serves_all(plan: [Tick], planner: Planner<Int>, until: Int) -> Bool {
-  every handle: Handle {
-    if planner.get(handle) is some(alarm) { serves(plan, alarm, until) }
-  }
-}
-
-spec fn serves(plan: [Tick], alarm: Alarm<Int>, until: Int) -> Bool {
-  every n: Int { serves_window(plan, alarm, n, until) }
-}
-
-spec fn serves_window(plan: [Tick], alarm: Alarm<Int>, n: Int, until: Int) -> Bool {
-  if has_window(alarm, n) and deadline(alarm, n) <= until {
-    any time in plan { opening(alarm, n) <= time <= deadline(alarm, n) }
-  }
-}
-
 spec fn least_width(limits: Limits) -> Int { limits.lag + limits.shortest_sleep }
 
 // Every waiting alarm's window closes at least this long after it opens.
@@ -348,40 +147,4 @@ spec fn has_wide_windows(planner: Planner<Int>, width: Int) -> Bool {
   every handle: Handle {
     if planner.get(handle) is some(alarm) { alarm.window.earliest + width <= alarm.window.latest }
   }
-}
-
-// The step cancels, moves or clears this alarm.
-spec fn disturbs(step: Step, handle: Handle) -> Bool {
-  :call(call) = step else return false
-  match call {
-    :cancel(named) | :move(named, _) => named == handle
-    :clear => true
-    :add(_) | :undo_cancel | :set_limits(_) | :next_event => false
-  }
-}
-
-// An alarm's windows are numbered from 0. A repeating one has as many as fit on the clock.
-spec fn has_window(alarm: Alarm<Int>, n: Int) -> Bool {
-  n == 0 or (n > 0 and alarm.period is not none and deadline(alarm, n) <= Int.max_value())
-}
-
-spec fn opening(alarm: Alarm<Int>, n: Int) -> Int {
-  alarm.window.earliest + n * (alarm.period else 0)
-}
-
-spec fn deadline(alarm: Alarm<Int>, n: Int) -> Int {
-  alarm.window.latest + n * (alarm.period else 0)
-}
-
-// The alarm has reached its nth window, or is over if it has no such window.
-spec fn waits_for_window(planner: Planner<Int>, handle: Handle, alarm: Alarm<Int>, n: Int) -> Bool {
-  if not has_window(alarm, n) { return planner.has_expired(handle) }
-
-  planner.get(handle) is some(waiting) and is_at_window(waiting, alarm, n)
-}
-
-spec fn is_at_window(waiting: Alarm<Int>, alarm: Alarm<Int>, n: Int) -> Bool {
-  waiting.period == alarm.period
-    and waiting.window.earliest == opening(alarm, n)
-    and waiting.window.latest == deadline(alarm, n)
 }
