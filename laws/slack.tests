@@ -1,7 +1,5 @@
-// A watch that did nothing would satisfy some of the laws, so check that theirs really run.
-
-import ./laws/helpers { every_hundred }
-import ./wakeup { Alarm, Window }
+import ../wakeup { Alarm, Window }
+import ./helpers { every_hundred }
 
 test "a watch waits for its whole lag, in parts, and for alarms that it adds and brings back" {
   var planner = Planner<Int>.new(3)
