@@ -1,33 +1,5 @@
-fn once(chore: Char, earliest: Tick, latest: Tick) -> Alarm<Char> {
-  Alarm { chore, window: Window { earliest, latest } }
-}
-
-fn repeating(chore: Char, earliest: Tick, latest: Tick, period: Tick) -> Alarm<Char> {
-  Alarm { chore, window: Window { earliest, latest }, period }
-}
-
-fn limits(lag: Tick, shortest_sleep: Tick, longest_sleep: Tick) -> Limits {
-  Limits { lag, shortest_sleep, longest_sleep }
-}
-
-const every_order = [[0, 1, 2], [0, 2, 1], [1, 0, 2], [1, 2, 0], [2, 0, 1], [2, 1, 0]]
-
-// Runs a wake-up, and lists its events in order, as in "a b missed:c missed:ddd".
-fn wake(edit planner: Planner<Char>, now: Tick) -> Text {
-  var events = List<Text>()
-  while planner.next_event(now) is some(event) {
-    events.push(match event {
-      :fired(_, alarm) => "{alarm.chore}"
-      :missed(_, alarm, count) => "missed:" + "{alarm.chore}".repeat(count)
-    })
-  }
-
-  events.join(" ")
-}
-
-// The same, but sorted, for alarms whose order isn't promised.
-fn wake_in_any_order(edit planner: Planner<Char>, now: Tick) -> Text {
-  wake(edit planner, now).words().list().sorted().join(" ")
+import ./tests/helpers {
+  every_order, expect_to_fire, limits, once, repeating, slow_planner, wake, wake_in_any_order,
 }
 
 test "an empty table has nothing to wake up for" {
@@ -422,20 +394,6 @@ test "each refusal's text gives its real reason" {
   }
 
   panic("the mistake wasn't refused")
-}
-
-// Adds the alarms at time 0, on a watch that wakes up to 3 ticks late.
-fn slow_planner(alarms: [Alarm<Char>]) -> Planner<Char> {
-  var planner = Planner<Char>.new(4)
-  planner.set_limits(limits(3, 2, 1000))
-  for alarm in alarms { _ = planner.add(alarm, 0) }
-  planner
-}
-
-// Expects to be told to take an event, and that it fires this chore.
-fn expect_to_fire(edit planner: Planner<Char>, now: Tick, chore: Char) {
-  expect planner.next_action(now) == :take_event
-  expect planner.next_event(now) is some(:fired(_, alarm)) and alarm.chore == chore
 }
 
 test "instant hardware sleeps until the deadline" {
