@@ -263,63 +263,6 @@ test "a clock that's put ahead and corrected silences a repeating alarm until it
   expect wake(edit planner, 105) == "a" and planner.next_wake() == 210
 }
 
-test "a handle from before starting over can't cancel a new alarm" {
-  var planner = Planner<Char>.new(4)
-  stale = planner.add(once('a', 10, 20), 0)
-  planner.clear()
-  _ = planner.add(once('b', 100, 110), 0)
-  expect not planner.cancel(stale)
-  expect planner.next_wake() == 110 and wake(edit planner, 110) == "b"
-}
-
-test "a cleared table is empty, and its old handles refer to nothing" {
-  var planner = Planner<Char>.new(1)
-  stale = planner.add(once('a', 10, 20), 0)
-  planner.clear()
-  expect planner.size == 0 and planner.capacity() == 1 and planner.next_wake() is none
-
-  _ = planner.add(once('b', 100, 110), 5)
-  expect planner.get(stale) is none and not planner.cancel(stale)
-  expect planner.move(stale, Window { earliest: 50, latest: 60 }, 5) fails :stale_handle
-  expect planner.next_wake() == 110 and wake(edit planner, 110) == "b"
-}
-
-test "cleared alarms aren't reported as missed, and leave every slot free" {
-  var planner = Planner<Char>.new(3)
-  _ = planner.add(once('a', 10, 20), 0)
-  _ = planner.add(repeating('b', 10, 20, 100), 0)
-  _ = planner.add(once('c', 500, 600), 0)
-  planner.clear()
-  expect wake(edit planner, 1000) == ""
-
-  for chore in "def".chars { _ = planner.add(once(chore, 2000, 2010), 1000) }
-  expect planner.add(once('g', 2000, 2010), 1000) fails :full
-  expect wake_in_any_order(edit planner, 2010) == "d e f" and planner.next_wake() is none
-}
-
-test "a chore can clear the table in the middle of a wake-up" {
-  var planner = Planner<Char>.new(2)
-  first = planner.add(once('a', 0, 10), 0)
-  _ = planner.add(once('b', 0, 20), 0)
-  expect planner.next_event(10) == :fired(first, once('a', 0, 10))
-  planner.clear()
-  _ = planner.add(once('c', 10, 30), 10)
-  expect wake(edit planner, 10) == "c" and planner.next_wake() is none
-}
-
-test "clearing twice revives no handle, even one that was already stale" {
-  var planner = Planner<Char>.new(2)
-  cancelled = planner.add(once('a', 10, 20), 0)
-  expect planner.cancel(cancelled)
-  cleared = planner.add(once('b', 10, 20), 0)
-  planner.clear()
-  planner.clear()
-  _ = planner.add(once('c', 30, 40), 0)
-  _ = planner.add(once('d', 30, 40), 0)
-  expect not planner.cancel(cancelled) and not planner.cancel(cleared)
-  expect wake_in_any_order(edit planner, 40) == "c d"
-}
-
 test "a new planner's limits are those of instant hardware" {
   expect Planner<Char>.new(1).limits == limits(0, 1, Int.max_value())
 }
@@ -335,12 +278,11 @@ test "limits can be as small or as large as the clock allows, and leave the alar
   expect planner.next_wake() == 20 and wake(edit planner, 20) == "a"
 }
 
-test "limits outlast a refusal and a clearing" {
+test "limits that are refused leave the old ones in place" {
   var planner = Planner<Char>.new(1)
   planner.set_limits(limits(50, 2, 1000))
   expect planner.set_limits(limits(7, 0, each(0, 9))) fails :zero_sleep
   expect planner.set_limits(limits(7, 5, each(0, 4))) fails :backward_sleeps
-  planner.clear()
   expect planner.limits == limits(50, 2, 1000)
 }
 
@@ -443,14 +385,6 @@ test "a window that opens within the lag, but after the kept deadline, isn't wai
   var planner = slow_planner([once('a', 10, 20), once('b', 21, 40)])
   expect_to_fire(edit planner, 19, 'a')
   expect planner.next_action(19) == :sleep_with_timer(37)
-}
-
-test "clearing the table forgets the kept deadline" {
-  var planner = slow_planner([once('a', 10, 20)])
-  expect_to_fire(edit planner, 17, 'a')
-  planner.clear()
-  _ = planner.add(once('b', 20, 40), 17)
-  expect planner.next_action(17) == :sleep_with_timer(37)
 }
 
 test "a kept deadline that's more than the lag from now doesn't apply" {
@@ -574,166 +508,4 @@ test "an alarm that repeats faster than the watch can sleep keeps it awake, and 
     expect planner.next_action(now) == :stay_awake_until(now + 4)
     expect_to_fire(edit planner, now + 4, 'r')
   }
-}
-
-// Adds the alarm at time 0, in a table of four slots, and cancels it.
-fn after_cancelling(alarm: Alarm<Char>) -> Planner<Char> {
-  var planner = Planner<Char>.new(4)
-  handle = planner.add(alarm, 0)
-  expect planner.cancel(handle)
-  planner
-}
-
-test "an undo brings a cancelled alarm back once, under a new handle" {
-  var planner = Planner<Char>.new(4)
-  expect planner.undo_cancel(0) fails :nothing_to_undo
-  stale = planner.add(once('a', 10, 20), 0)
-  expect planner.cancel(stale) and planner.size == 0 and planner.next_action(5) == :sleep
-
-  handle = planner.undo_cancel(5)
-  expect planner.get(handle) == once('a', 10, 20) and planner.next_wake() == 20
-  expect planner.get(stale) is none and not planner.cancel(stale)
-  expect planner.move(stale, Window { earliest: 50, latest: 60 }, 5) fails :stale_handle
-  expect planner.next_event(20) == :fired(handle, once('a', 10, 20))
-  expect planner.undo_cancel(20) fails :nothing_to_undo
-}
-
-test "only the last cancel that found its alarm is undone" {
-  var planner = Planner<Char>.new(4)
-  first = planner.add(once('a', 10, 20), 0)
-  second = planner.add(once('b', 30, 40), 0)
-  _ = planner.add(once('c', 1, 2), 0)
-  expect planner.cancel(first) and planner.cancel(second) and not planner.cancel(first)
-  (now, events) = each((2, "c"), (3, "missed:c"))
-  expect wake(edit planner, now) == events
-
-  handle = planner.undo_cancel(5)
-  expect planner.get(handle) == once('b', 30, 40) and planner.size == 1
-  expect planner.undo_cancel(5) fails :nothing_to_undo
-}
-
-test "a cancel can be undone on the window's last tick" {
-  var planner = after_cancelling(once('a', 10, 20))
-  _ = planner.undo_cancel(20)
-  expect_to_fire(edit planner, 20, 'a')
-}
-
-test "a tick later it's refused, unless the clock goes back" {
-  var planner = after_cancelling(once('a', 10, 20))
-  for _ in 0..2 { expect planner.undo_cancel(21) fails :window_passed }
-  expect planner.next_event(21) is none
-  _ = planner.undo_cancel(20)
-  expect_to_fire(edit planner, 20, 'a')
-}
-
-test "an undo that finds the table full can be tried again when there's room" {
-  var planner = Planner<Char>.new(1)
-  stale = planner.add(once('a', 10, 50), 0)
-  expect planner.cancel(stale)
-  heir = planner.add(once('b', 5, 8), 0)
-  expect planner.undo_cancel(6) fails :full
-  expect wake(edit planner, 8) == "b"
-
-  handle = planner.undo_cancel(9)
-  expect not planner.cancel(heir) and not planner.cancel(stale)
-  expect planner.get(handle) == once('a', 10, 50)
-}
-
-test "a full table is the last reason to refuse an undo" {
-  var planner = Planner<Char>.new(1)
-  handle = planner.add(once('a', 10, 50), 0)
-  expect planner.undo_cancel(0) fails :nothing_to_undo
-  expect planner.cancel(handle)
-  _ = planner.add(once('b', 5, 8), 0)
-  expect planner.undo_cancel(51) fails :window_passed
-}
-
-test "an alarm comes back where it was moved to, and under the limits of the day" {
-  var planner = Planner<Char>.new(4)
-  stale = planner.add(once('a', 10, 20), 0)
-  planner.move(stale, Window { earliest: 60, latest: 70 }, 0)
-  expect planner.cancel(stale)
-  planner.set_limits(limits(3, 2, 1000))
-
-  handle = planner.undo_cancel(30)
-  expect planner.get(handle) == once('a', 60, 70)
-  expect planner.next_action(30) == :sleep_with_timer(67)
-}
-
-test "an undo brings back a window that an alarm was moved to, though it had fired at those times" {
-  alarm = repeating('a', 100, 110, 100)
-  var planner = Planner<Char>.new(4)
-  stale = planner.add(alarm, 0)
-  expect planner.next_event(105) == :fired(stale, alarm)
-  planner.move(stale, alarm.window, 105)
-  expect planner.cancel(stale)
-
-  handle = planner.undo_cancel(105)
-  expect handle != stale and planner.get(handle) == alarm
-  expect planner.next_event(105) == :fired(handle, alarm)
-  expect planner.next_event(105) is none and planner.next_wake() == 210
-}
-
-test "no alarm from before starting over can be brought back" {
-  var planner = after_cancelling(once('a', 10, 20))
-  if each(false, true) { _ = planner.add(once('b', 10, 20), 0) }
-  planner.clear()
-  expect planner.undo_cancel(5) fails :nothing_to_undo
-  expect planner.next_action(5) == :sleep and wake(edit planner, 20) == ""
-
-  later = planner.add(once('c', 30, 40), 20)
-  expect planner.cancel(later)
-  _ = planner.undo_cancel(20)
-  expect wake(edit planner, 40) == "c"
-}
-
-test "a repeating alarm comes back on its old rhythm, with no miss and no window twice" {
-  var planner = Planner<Char>.new(4)
-  first = planner.add(repeating('a', 100, 110, 100), 0)
-  expect wake(edit planner, 105) == "a" and planner.cancel(first)
-  second = planner.undo_cancel(105)
-  expect planner.get(second) == repeating('a', 200, 210, 100) and wake(edit planner, 105) == ""
-
-  (now, earliest, events) = each((410, 400, "a"), (411, 500, ""))
-  expect planner.cancel(second)
-  third = planner.undo_cancel(now)
-  expect planner.get(third) == repeating('a', earliest, earliest + 10, 100)
-  expect wake(edit planner, now) == events
-}
-
-test "a window that was reported missed doesn't come back, even if the clock does" {
-  var planner = Planner<Char>.new(1)
-  stale = planner.add(repeating('a', 100, 110, 100), 0)
-  expect wake(edit planner, 250) == "missed:aa" and planner.cancel(stale)
-  handle = planner.undo_cancel(105)
-  expect planner.get(handle) == repeating('a', 300, 310, 100)
-}
-
-test "an undo that's refused skips no windows" {
-  var planner = Planner<Char>.new(1)
-  stale = planner.add(repeating('a', 100, 110, 100), 0)
-  expect planner.cancel(stale)
-  _ = planner.add(once('b', 5, 8), 0)
-  expect planner.undo_cancel(950) fails :full
-  expect wake(edit planner, 8) == "b"
-  handle = planner.undo_cancel(8)
-  expect planner.get(handle) == repeating('a', 100, 110, 100)
-}
-
-test "an undo skips any number of windows at once" {
-  last = Int.max_value()
-  (period, now) = each((1, last), (1 << 62, 1 << 62))
-  var planner = after_cancelling(repeating('a', 0, 0, period))
-  handle = planner.undo_cancel(now)
-  expect planner.get(handle) == repeating('a', now, now, period)
-  expect wake(edit planner, now) == "a" and planner.size == 0
-}
-
-test "an undo is refused if the clock has no room for the whole of another window" {
-  last = Int.max_value()
-  (alarm, now) =
-    each((repeating('b', 0, 0, 1 << 62), (1 << 62) + 1), (repeating('b', 0, 10, last - 9), 11))
-
-  var planner = after_cancelling(alarm)
-  expect planner.undo_cancel(now) fails :window_passed
 }
