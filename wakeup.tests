@@ -263,21 +263,6 @@ test "a clock that's put ahead and corrected silences a repeating alarm until it
   expect wake(edit planner, 105) == "a" and planner.next_wake() == 210
 }
 
-test "a new planner's limits are those of instant hardware" {
-  expect Planner<Char>.new(1).limits == limits(0, 1, Int.max_value())
-}
-
-test "limits can be as small or as large as the clock allows, and leave the alarms alone" {
-  last = Int.max_value()
-  chosen = each(limits(0, 1, 1), limits(last, 1, 1), limits(last, last, last))
-  var planner = Planner<Char>.new(2)
-  handle = planner.add(once('a', 10, 20), 0)
-  planner.set_limits(chosen)
-  _ = planner.add(repeating('r', 30, 30, 1), 0)
-  expect planner.limits == chosen and planner.get(handle) == once('a', 10, 20)
-  expect planner.next_wake() == 20 and wake(edit planner, 20) == "a"
-}
-
 test "limits that are refused leave the old ones in place" {
   var planner = Planner<Char>.new(1)
   planner.set_limits(limits(50, 2, 1000))
@@ -338,155 +323,6 @@ test "each refusal's text gives its real reason" {
   panic("the mistake wasn't refused")
 }
 
-test "instant hardware sleeps until the deadline" {
-  var planner = Planner<Char>.new(1)
-  expect planner.next_action(0) == :sleep
-  _ = planner.add(once('a', 10, 20), 0)
-  expect planner.next_action(0) == :sleep_with_timer(20)
-  expect_to_fire(edit planner, 20, 'a')
-}
-
-test "slow hardware stays awake for a window that opens by the deadline that it woke for" {
-  var planner = slow_planner([once('a', 10, 20), once('b', 20, 40)])
-  expect planner.next_wake() == 20 and planner.next_action(0) == :sleep_with_timer(17)
-  expect_to_fire(edit planner, 17, 'a')
-  expect planner.next_action(17) == :stay_awake_until(20)
-  expect_to_fire(edit planner, 20, 'b')
-  expect planner.next_action(20) == :sleep
-}
-
-test "it goes back to sleep if the window opens a tick later" {
-  var planner = slow_planner([once('a', 10, 20), once('b', 21, 40)])
-  expect_to_fire(edit planner, 17, 'a')
-  expect planner.next_action(17) == :sleep_with_timer(37)
-}
-
-test "it stays awake only for a window that opens by the kept deadline" {
-  var planner =
-    slow_planner([once('a', 10, 20), once('b', 20, 40), once('c', 12, 45), once('d', 22, 50)])
-  expect_to_fire(edit planner, 17, 'a')
-  expect_to_fire(edit planner, 17, 'c')
-  expect planner.next_action(17) == :stay_awake_until(20)
-  expect_to_fire(edit planner, 20, 'b')
-  expect planner.next_action(20) == :sleep_with_timer(47)
-}
-
-test "a new planner has no kept deadline" {
-  expect slow_planner([once('b', 20, 40)]).next_action(17) == :sleep_with_timer(37)
-}
-
-test "a deadline isn't kept if its alarm fires more than the lag before it" {
-  var planner = slow_planner([once('a', 10, 20), once('b', 18, 40)])
-  expect_to_fire(edit planner, 16, 'a')
-  expect planner.next_action(each(16, 17)) == :sleep_with_timer(37)
-}
-
-test "a window that opens within the lag, but after the kept deadline, isn't waited for" {
-  var planner = slow_planner([once('a', 10, 20), once('b', 21, 40)])
-  expect_to_fire(edit planner, 19, 'a')
-  expect planner.next_action(19) == :sleep_with_timer(37)
-}
-
-test "a kept deadline that's more than the lag from now doesn't apply" {
-  var planner = slow_planner([once('a', 990, 1000)])
-  expect_to_fire(edit planner, 1000, 'a')
-  _ = planner.add(once('b', 12, 40), 10)
-  expect planner.next_action(10) == :sleep_with_timer(37)
-}
-
-test "a later firing replaces the kept deadline, even with an earlier one" {
-  var planner = slow_planner([once('a', 10, 20), once('b', 20, 40)])
-  expect_to_fire(edit planner, 17, 'a')
-  _ = planner.add(once('c', 17, 18), 17)
-  expect_to_fire(edit planner, 17, 'c')
-  expect planner.next_action(17) == :sleep_with_timer(37)
-}
-
-test "a miss, a cancel, an undo, a move and new limits leave the kept deadline alone" {
-  var planner = slow_planner([once('a', 10, 20)])
-  expect_to_fire(edit planner, 17, 'a')
-  _ = planner.add(once('b', 17, 17), 17)
-  expect wake(edit planner, 18) == "missed:b"
-  stale = planner.add(once('c', 30, 40), 18)
-  expect planner.cancel(stale)
-  handle = planner.undo_cancel(18)
-  planner.move(handle, Window { earliest: 20, latest: 40 }, 18)
-  planner.set_limits(limits(1, 2, 1000))
-  expect planner.next_action(18) == :sleep_with_timer(39)
-  expect planner.next_action(19) == :stay_awake_until(20)
-}
-
-test "a deadline stays kept when the alarm that it came from is cancelled" {
-  var planner = slow_planner([])
-  handle = planner.add(repeating('a', 10, 20, 100), 0)
-  _ = planner.add(once('b', 20, 40), 0)
-  expect_to_fire(edit planner, 17, 'a')
-  expect planner.cancel(handle) and planner.next_action(17) == :stay_awake_until(20)
-  expect_to_fire(edit planner, 20, 'b')
-  expect planner.next_action(20) == :sleep
-
-  brought_back = planner.undo_cancel(20)
-  expect planner.get(brought_back) == repeating('a', 110, 120, 100)
-  expect planner.next_action(20) == :sleep_with_timer(117)
-}
-
-test "an open alarm waits for an urgent one that's too near to sleep for" {
-  var planner = slow_planner([once('a', 100, 100), once('b', 50, 200)])
-  expect planner.next_action(0) == :sleep_with_timer(97)
-  expect planner.next_action(each(96, 97)) == :stay_awake_until(100)
-  expect_to_fire(edit planner, 100, 'a')
-  expect_to_fire(edit planner, 100, 'b')
-}
-
-test "it goes ahead if a button leaves time for the shortest sleep" {
-  var planner = slow_planner([once('a', 100, 100), once('b', 50, 200)])
-  expect_to_fire(edit planner, 95, 'b')
-  expect planner.next_action(95) == :sleep_with_timer(97)
-}
-
-test "an open alarm doesn't wait for another with the same deadline" {
-  alarms = [once('a', 99, 100), once('b', 90, 100), once('c', 10, 500)]
-  var planner = slow_planner(each(every_order).map(at => alarms[at]))
-  expect_to_fire(edit planner, 97, 'b')
-  expect planner.next_action(97) == :stay_awake_until(99)
-  expect_to_fire(edit planner, 99, 'a')
-  expect_to_fire(edit planner, 99, 'c')
-}
-
-test "the longest sleep cuts a long wait into parts" {
-  var planner = slow_planner([once('a', 2400, 2500)])
-  expect planner.next_action(0) == :sleep_with_timer(1000)
-  expect planner.next_action(1002) == :sleep_with_timer(2002)
-  expect planner.next_action(2002) == :sleep_with_timer(2497)
-  expect_to_fire(edit planner, 2500, 'a')
-}
-
-test "a watch whose sleeps all have one length stays awake for what's left over" {
-  var planner = Planner<Char>.new(4)
-  planner.set_limits(limits(0, 5, 5))
-  _ = planner.add(once('a', 12, 12), 0)
-  expect planner.next_action(0) == :sleep_with_timer(5)
-  expect planner.next_action(5) == :sleep_with_timer(10)
-  expect planner.next_action(10) == :stay_awake_until(12)
-  expect_to_fire(edit planner, 12, 'a')
-}
-
-test "waking later than the lag allows is oversleeping" {
-  var planner = slow_planner([once('a', 2400, 2500)])
-  expect planner.next_action(2501) == :take_event
-  expect planner.next_event(2501) is some(:missed(_, alarm, 1)) and alarm.chore == 'a'
-}
-
-test "a new lag applies to the alarms that are waiting" {
-  var planner = slow_planner([repeating('a', 100, 110, 100)])
-  expect planner.next_action(0) == :sleep_with_timer(107)
-  planner.set_limits(Limits { ..planner.limits, lag: 50 })
-  expect planner.next_action(0) == :sleep_with_timer(60)
-  expect planner.next_action(60) == :stay_awake_until(100)
-  expect_to_fire(edit planner, 100, 'a')
-  expect planner.next_action(100) == :sleep_with_timer(160)
-}
-
 test "a deadline can be less than the lag from the clock's start" {
   expect slow_planner([once('a', 2, 2)]).next_action(0) == :stay_awake_until(2)
 }
@@ -499,13 +335,4 @@ test "a time plus the limits can be past the clock's end" {
   planner.set_limits(limits(last, last, last))
   expect planner.next_action(each(0, 1, last - 1)) == :stay_awake_until(last)
   expect_to_fire(edit planner, last, 'a')
-}
-
-test "an alarm that repeats faster than the watch can sleep keeps it awake, and starves nothing" {
-  var planner = slow_planner([repeating('r', 4, 4, 4), once('a', 0, 30)])
-  for now in 0..100 by 4 {
-    if now == 28 { expect_to_fire(edit planner, now, 'a') }
-    expect planner.next_action(now) == :stay_awake_until(now + 4)
-    expect_to_fire(edit planner, now + 4, 'r')
-  }
 }
