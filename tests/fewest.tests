@@ -2,6 +2,8 @@
 // it's a window or a plan, is a mask with a bit for each tick.
 
 import wakeup { Alarm, Limits, Planner, Window }
+import ./firmware { Firmware }
+import ./helpers { letter, planner_with }
 
 fn ticks_in(earliest: Int, latest: Int) -> Int { (1 << (latest + 1)) - (1 << earliest) }
 
@@ -101,41 +103,13 @@ test "repeating, moved and cancelled alarms take the fewest wake-ups too" (reque
   expect_best_plan(edit planner, windows, horizon)
 }
 
-// Does as it's told until the table is empty, and expects each window to be served once, by waits
-// that are within the limits. Each sleep overruns by the next of `delays`, up to the lag. A
-// negative one is a button that wakes it early. Returns how many sleeps ran their full course.
-fn count_slow_wakes(windows: [Window], limits: Limits, delays: [Int]) -> Int {
-  var planner = Planner<Int>.new(max(windows.size, 1))
-  planner.set_limits(limits)
-  for chore, window in windows { _ = planner.add(Alarm { chore, window }, 0) }
-
-  var now = 0, sleeps = 0, wakes = 0, served = List<Int>()
-  loop {
-    match planner.next_action(now) {
-      :sleep => break
-      :sleep_with_timer(timer) => {
-        expect limits.shortest_sleep <= timer - now <= limits.longest_sleep
-        delay = min(delays[sleeps % delays.size], limits.lag)
-        is_cut_short =
-          timer - now == limits.longest_sleep and planner.next_wake() != timer + limits.lag
-        if delay >= 0 and not is_cut_short { wakes += 1 }
-        now = max(timer + delay, now + 1)
-        sleeps += 1
-      }
-      :stay_awake_until(time) => {
-        expect 0 < time - now < limits.lag + limits.shortest_sleep
-        now = time
-      }
-      :take_event => {
-        some(:fired(_, alarm)) = planner.next_event(now) else panic("no alarm fired")
-        expect windows[alarm.chore].earliest <= now <= windows[alarm.chore].latest
-        served.push(alarm.chore)
-      }
-    }
-  }
-
-  expect served.sorted() == List.filled_by(windows.size, chore => chore)
-  wakes
+// Runs firmware with these delays, and expects each window to be served once. Returns how many
+// sleeps ran their full course.
+fn count_slow_wakes(windows: [Window], limits: Limits, take delays: List<Int>) -> Int {
+  alarms = List.filled_by(windows.size, at => Alarm { chore: letter(at), window: windows[at] })
+  report = Firmware { delays }.run(planner_with(max(alarms.size, 1), limits, alarms))
+  expect report.fired.sorted_by(alarm => alarm.chore) == alarms
+  report.full_sleeps
 }
 
 test "slow hardware wakes no more than the best plan, for any three windows on eight ticks" {

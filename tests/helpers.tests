@@ -1,6 +1,9 @@
 // Builds alarms and planners for the tests, and takes their events. Each chore is a letter.
 
-import wakeup { Alarm, Limits, Planner, Tick, Window }
+import wakeup { Alarm, Capacity, Limits, Planner, Tick, Window }
+
+// The chore of a list's alarm: 'a' for the first, 'b' for the second, and so on.
+pub fn letter(at: Size) -> Char { Char.of(u32(Int('a') + at)) else panic("too many alarms") }
 
 pub fn once(chore: Char, earliest: Tick, latest: Tick) -> Alarm<Char> {
   Alarm { chore, window: Window { earliest, latest } }
@@ -17,12 +20,17 @@ pub fn limits(lag: Tick, shortest_sleep: Tick, longest_sleep: Tick) -> Limits {
 // Every order in which three alarms can be added.
 pub const every_order = [[0, 1, 2], [0, 2, 1], [1, 0, 2], [1, 2, 0], [2, 0, 1], [2, 1, 0]]
 
-// Adds the alarms at time 0, on a watch that wakes up to 3 ticks late.
-pub fn slow_planner(alarms: [Alarm<Char>]) -> Planner<Char> {
-  var planner = Planner<Char>.new(4)
-  planner.set_limits(limits(3, 2, 1000))
+// Adds the alarms at time 0.
+pub fn planner_with(capacity: Capacity, hardware: Limits, alarms: [Alarm<Char>]) -> Planner<Char> {
+  var planner = Planner<Char>.new(capacity)
+  planner.set_limits(hardware)
   for alarm in alarms { _ = planner.add(alarm, 0) }
   planner
+}
+
+// A table of four slots, on a watch that wakes up to 3 ticks late.
+pub fn slow_planner(alarms: [Alarm<Char>]) -> Planner<Char> {
+  planner_with(4, limits(3, 2, 1000), alarms)
 }
 
 // Runs a wake-up, and lists its events in order, as in "a b missed:c missed:ddd".
