@@ -1,4 +1,4 @@
-test "both kinds of watch do the same chores, and the tolerant one wakes less" {
+test "the tolerant watch does the exact one's chores, and wakes less" {
   exact = simulate_watch(2, :exact)
   planned = simulate_watch(2, :tolerant)
   expect planned.fired == exact.fired and planned.missed == 0 and exact.missed == 0
@@ -7,7 +7,7 @@ test "both kinds of watch do the same chores, and the tolerant one wakes less" {
   expect 2 * 24 * 60 <= planned.wakes < exact.wakes
 }
 
-test "the slow watch does those chores too, misses none, and wakes no more often" {
+test "the slow watch does the tolerant one's chores, misses none, and wakes no more often" {
   planned = simulate_watch(2, :tolerant)
   slow = simulate_watch(2, :slow)
   expect slow.fired == planned.fired and slow.missed == 0

@@ -10,7 +10,7 @@ test "a handle that's been cleared stays harmless once its slot is used again" {
   expect outcome is some(:event(:fired(named, _))) and named != stale
 }
 
-test "clearing makes the handle that an undo gave stale too" {
+test "clearing makes the handle that an undo gave stale" {
   var planner = Planner<Int>.new(1)
   handle = planner.add(every_hundred, 0)
   expect planner.cancel(handle)

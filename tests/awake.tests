@@ -25,17 +25,17 @@ test "two chores that keep retrying never keep it awake" {
   expect day.log[..5].join(" ") == "0:a timer:995 995:b 995:a timer:1996"
 }
 
-type Few = Int where 0 <= it <= 12
+type UpTo12 = Int where 0 <= it <= 12
 
 // The window is `spare` ticks wider than it has to be, and the next opens `gap + 1` after it
 // closes.
-data Request { start: Few, spare: Few, gap: Few }
-type Requests = List<Request> where it.size <= 8
+data WideRequest { start: UpTo12, spare: UpTo12, gap: UpTo12 }
+type WideRequests = List<WideRequest> where it.size <= 8
 
 test "with wide windows, the waits between two sleeps add up to the lag at most" (
-  requests: Requests,
-  lag: Few,
-  spare_sleep: Few,
+  requests: WideRequests,
+  lag: UpTo12,
+  spare_sleep: UpTo12,
 ) {
   limits = Limits { lag, shortest_sleep: 1 + spare_sleep, longest_sleep: 20 }
   alarms = requests.map(request => {

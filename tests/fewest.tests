@@ -65,19 +65,21 @@ test "every choice of up to five windows on six ticks takes the fewest wake-ups"
   expect check_all(edit chosen, choices, 5, 6) == 65_780
 }
 
-type Start = Int where 0 <= it <= 11
-type Length = Int where 0 <= it <= 5
-type Fate = kept | cancelled | moved(Start)
+type UpTo11 = Int where 0 <= it <= 11
+type UpTo5 = Int where 0 <= it <= 5
+type Fate = kept | cancelled | moved(UpTo11)
 
 // If the alarm repeats, `gap` ticks lie between one window and the next.
-data Request { start: Start, width: Length, gap: Length?, fate: Fate }
-type Requests = List<Request> where it.size <= 8
+data ChangeableRequest { start: UpTo11, width: UpTo5, gap: UpTo5?, fate: Fate }
+type ChangeableRequests = List<ChangeableRequest> where it.size <= 8
 
-test "repeating, moved and cancelled alarms take the fewest wake-ups too" (requests: Requests) {
+test "repeating, moved and cancelled alarms take the fewest wake-ups" (
+  requests: ChangeableRequests,
+) {
   horizon = 12
   var planner = Planner<Int>.new(8), windows = List<Int>()
   for chore, request in requests {
-    Request { start, width, gap, fate } = request
+    ChangeableRequest { start, width, gap, fate } = request
     period = gap.map(ticks => width + 1 + ticks)
     window = Window { earliest: start, latest: start + width }
     handle = planner.add(Alarm { chore, window, period }, 0)
@@ -138,10 +140,10 @@ type Delays = List<Delay> where it.size >= 1
 type Shortest = Int where 1 <= it <= 5
 
 // The longest sleep is `spare` ticks more than the shortest.
-data Hardware { lag: Length, shortest: Shortest, spare: Start, delays: Delays }
+data Hardware { lag: UpTo5, shortest: Shortest, spare: UpTo11, delays: Delays }
 
-test "nor does it with other limits, uneven delays and buttons" (
-  spans: List<(Start, Length)>,
+test "slow hardware wakes no more than the best plan, with varied limits, delays and buttons" (
+  spans: List<(UpTo11, UpTo5)>,
   hardware: Hardware,
 ) {
   windows =

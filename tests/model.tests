@@ -245,7 +245,7 @@ test "the planner agrees with a plain list" (capacity: SmallCapacity, steps: Lis
   }
 }
 
-test "it still agrees when the table is filled and cleared over and over" {
+test "the planner agrees with the list when the table is filled and cleared over and over" {
   capacity = each(1, 3, 8)
   var pair = Pair { planner: Planner<Int>.new(capacity), capacity }
   for _ in 0..20 {
@@ -257,7 +257,7 @@ test "it still agrees when the table is filled and cleared over and over" {
 
 // Generated lists of steps seldom let windows close, or fill the table, between a cancel and its
 // undo.
-test "it still agrees over a long run of cancels and undos in a small table" {
+test "the planner agrees with the list over a long run of cancels and undos in a small table" {
   capacity = each(1, 2, 4)
   var pair = Pair { planner: Planner<Int>.new(capacity), capacity }, rng = random.new(capacity)
   for _ in 0..1000 {
@@ -279,7 +279,7 @@ test "it still agrees over a long run of cancels and undos in a small table" {
 }
 
 // Nor do they often ask what to do while a kept deadline is still ahead.
-test "it still agrees over a long run on slow hardware" {
+test "the planner agrees with the list over a long run on slow hardware" {
   capacity = each(2, 4, 6)
   var pair = Pair { planner: Planner<Int>.new(capacity), capacity }, rng = random.new(capacity)
   for _ in 0..2000 {
@@ -300,7 +300,7 @@ test "it still agrees over a long run on slow hardware" {
 }
 
 // Generated lists of steps are too short to fill a large table.
-test "it still agrees over a long run that fills a few hundred slots" {
+test "the planner agrees with the list over a long run that fills a few hundred slots" {
   set_time_limit(120s)
   var pair = Pair { planner: Planner<Int>.new(200), capacity: 200 }, rng = random.new(1)
   var has_filled = false

@@ -42,24 +42,28 @@ test "a window that's already open needs its slack from now" {
   expect firmware.run(planner).log.join(" ") == events
 }
 
-type Few = Int where 0 <= it <= 6
-type Start = Int where 0 <= it <= 60
+type UpTo6 = Int where 0 <= it <= 6
+type UpTo60 = Int where 0 <= it <= 60
 
 // The window is `spare` ticks wider than all the chores take together.
-data Request { start: Start, spare: Few, takes: Few }
-type Requests = List<Request> where it.size <= 8
-data Hardware { lag: Few, spare_sleep: Few, delay: Few }
+data SlowRequest { start: UpTo60, spare: UpTo6, takes: UpTo6 }
+type SlowRequests = List<SlowRequest> where it.size <= 8
 
-test "firmware that leaves slack misses nothing" (requests: Requests, hardware: Hardware) {
+test "firmware that leaves slack misses nothing" (
+  requests: SlowRequests,
+  lag: UpTo6,
+  spare_sleep: UpTo6,
+  delay: UpTo6,
+) {
   total = requests.sum(request => request.takes)
   alarms = List.filled_by(requests.size, at => {
-    Request { start, spare, .. } = requests[at]
+    SlowRequest { start, spare, .. } = requests[at]
     once(letter(at), start, start + total + spare)
   })
 
   var firmware = with_chore_times(requests.map(request => Int(request.takes)))
-  firmware.delays = [min(hardware.delay, hardware.lag)]
-  limits = Limits { lag: hardware.lag, shortest_sleep: 1 + hardware.spare_sleep, longest_sleep: 40 }
+  firmware.delays = [min(delay, lag)]  // The planner's lag is more than the hardware's own.
+  limits = Limits { lag, shortest_sleep: 1 + spare_sleep, longest_sleep: 40 }
   report = firmware.run(with_slack(firmware, limits, alarms))
   expect report.fired.sorted_by(alarm => alarm.chore) == alarms
 }
