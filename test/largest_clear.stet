@@ -2,6 +2,7 @@
 // the new alarms may fire, each once.
 
 import wakeup { Alarm, Handle, Planner, Window }
+import ./firings { expect_each_to_fire_once }
 
 const capacity = 65_536
 
@@ -22,12 +23,5 @@ fn main() {
 
   if planner.next_wake() != 40 { panic("the next wake isn't the new alarms' deadline") }
 
-  var firings = List.filled(capacity, 0)
-  while planner.next_event(40) is some(event) {
-    :fired(handle, alarm) = event else panic("an alarm was missed")
-    if handle != fresh[alarm.chore] { panic("an alarm fired under another's handle") }
-    firings[alarm.chore] += 1
-  }
-
-  if firings.any(count => count != 1) { panic("an alarm didn't fire exactly once") }
+  expect_each_to_fire_once(edit planner, fresh, 40)
 }

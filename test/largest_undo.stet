@@ -2,6 +2,7 @@
 // back at the clock's last tick, 2^62 windows later. Each has to fire there once, with no miss.
 
 import wakeup { Alarm, Handle, Planner, Window }
+import ./firings { expect_each_to_fire_once }
 
 const capacity = 65_536
 const last = Int.max_value()
@@ -20,12 +21,5 @@ fn main() {
     if planner.cancel(handle) { panic("an old handle cancelled the alarm that came back") }
   }
 
-  var firings = List.filled(capacity, 0)
-  while planner.next_event(last) is some(event) {
-    :fired(handle, alarm) = event else panic("a skipped window was reported")
-    if handle != fresh[alarm.chore] { panic("an alarm didn't fire under its new handle") }
-    firings[alarm.chore] += 1
-  }
-
-  if firings.any(count => count != 1) { panic("an alarm didn't fire exactly once") }
+  expect_each_to_fire_once(edit planner, fresh, last)
 }
