@@ -1,13 +1,19 @@
 # wakeup
 
-A fixed table of alarms for a watch that should sleep as much as it can. You give each alarm the
-earliest and the latest time that would do. The planner sleeps until the soonest deadline, and then
-fires every alarm whose window has opened, which takes the fewest wake-ups possible. If your
-hardware is slow to wake, it plans for that too, with no more wake-ups.
+This package keeps the alarms of a watch that should sleep as much as it can. You give each alarm a
+**window**, from the earliest time that would do to the latest, which is its **deadline**. The
+planner has the watch sleep until the soonest deadline, and then fires every alarm whose window has
+opened. That takes the fewest wake-ups possible. The alarms live in a fixed table, so nothing is
+allocated after setup.
+
+Real hardware can wake some time after its timer, and the most that it may be late is the **lag**.
+The planner sets each timer that much earlier, and still takes no more wake-ups.
 
 ## Using it
 
-Add the package to your project with `stet add PATH/TO/THIS/FOLDER watch/wakeup`. Then:
+Add the package to your project with `stet add PATH/TO/THIS/FOLDER watch/wakeup`. Your firmware then
+adds its alarms, and does what `next_action` says, over and over. The planner never reads a clock or
+sleeps itself. To try it, put this in src/main.stet and run `stet run src/main.stet`.
 
 ```stet
 import watch/wakeup { Alarm, Limits, Planner, Window }
@@ -52,6 +58,8 @@ opens, and stays awake for it:
 120: remind
 ```
 
+## The calls
+
 | Call | What it does |
 |-|-|
 | `Planner<Chore>.new(capacity)` | Makes a table of 1 to 65,536 slots. A chore is any value that owns no memory. |
@@ -59,7 +67,7 @@ opens, and stays awake for it:
 | `move(handle, window, now)` | Gives an alarm a new window, or fails with a `Refusal` such as `:stale_handle`. |
 | `cancel(handle)` | Removes an alarm. Returns false if it had already gone. |
 | `undo_cancel(now)` | Brings back the last alarm that was cancelled, and returns its new handle, or fails with a `Refusal` such as `:nothing_to_undo`. |
-| `clear()` | Removes every alarm, and forgets the last cancel and the kept deadline, to start over. |
+| `clear()` | Removes every alarm, and forgets the last cancel, to start over. |
 | `set_limits(limits)` | Says what the hardware can do, or fails with a `Refusal` such as `:zero_sleep`. |
 | `next_action(now)` | Says what to do next, and changes nothing. Ask again after doing it, and after any change. |
 | `next_wake()` | Returns the soonest deadline, whatever the limits are, or none if there are no alarms. |
@@ -68,18 +76,12 @@ opens, and stays awake for it:
 
 - **Time** is a count of ticks from 0 to 2^63 - 1, in whatever unit your clock has. Extend a 32-bit
   counter so that it doesn't wrap. A window includes both ends. One that's backward, or has already
-  closed, is refused.
+  closed, is refused. A negative time or limit, or a capacity out of range, panics in the caller.
 - **Use a clock that nobody sets,** such as the time since boot. If it's put a year ahead by mistake
   and then corrected, a repeating alarm stays silent for that year, unless you move it.
 - **Waking later than the lag allows,** by even a tick, can make an alarm `:missed`.
-- **Leave your own slack,** since the planner takes chores, and your loop itself, to be instant.
-  Total the time of all the chores that can run in one wake-up. Add that to the lag, and have each
-  window close at least that long after it opens. If a window is already open when you add, move or
-  bring back its alarm, it has to close at least that long after `now`. Count the time that it takes
-  to set the timer as part of the shortest sleep.
-- **To retry a chore,** give it a window that opens at least the lag plus the shortest sleep after
-  `now`. A nearer one may fire in the same wake-up, so a chore that keeps failing would keep the
-  watch awake.
+- **The planner takes your chores, and your loop itself, to be instant,** so allow for their time as
+  [Choosing the lag and the windows](#choosing-the-lag-and-the-windows) says.
 - **Waking early,** as for a button, is fine. Ask `next_action` then too, since whatever is open can
   share that wake-up.
 - **A repeating alarm** has a `period`, which has to be more than `latest - earliest`. It keeps one
@@ -151,10 +153,31 @@ none, `clear` forgets it, and nothing else changes it.
 5. `:sleep_with_timer`, at the soonest deadline less the lag, or at now plus the longest sleep,
    whichever is sooner. The timer is a time on the clock, and not a length.
 
-**To be sure of sleeping, have every window close at least the lag plus the shortest sleep after it
-opens.** Your waits between one sleep and the next then add up to the lag at most, so long as you do
-as you're told, keep your limits and give no alarm a window that's already open. If your chores take
-time, make each window wider again by their total, even though that's also part of the lag.
+## Choosing the lag and the windows
+
+First total the time of all the chores that can run in one wake-up, and of your loop itself. That
+total is your **slack**, and it's 0 if they're instant. Count the time that it takes to set the
+timer as part of the shortest sleep.
+
+- **To miss nothing, add the slack to the lag,** and have each window close at least the slack after
+  it opens. If a window is already open when you add, move or bring back its alarm, it has to close
+  at least the slack after `now`. An undo can bring back one that doesn't.
+- **To be sure of sleeping, make each window wider.** Have it close at least the lag, plus the
+  shortest sleep, plus the slack again, after it opens. Your waits between one sleep and the next
+  then add up to the lag at most, so long as you do as you're told, keep your limits and give no
+  alarm a window that's already open.
+- **To retry a chore,** give it a window that opens at least the lag plus the shortest sleep after
+  `now`. A nearer one may fire in the same wake-up, so a chore that keeps failing would keep the
+  watch awake.
+
+For example, say that your hardware wakes up to 3 ticks late, its shortest sleep is 2, and you have
+chores A and B that take 5 ticks and 1. The slack is 6, so set the lag to 3 + 6 = 9. A window has to
+close 6 ticks after it opens to be safe from a miss, and 9 + 2 + 6 = 17 for the watch to be sure of
+sleeping. A retry should open at least 9 + 2 = 11 ticks from now.
+
+Now give A the window 100 to 120, and B 103 to 120. The timer is set for 111, and the watch wakes at
+114 at the latest. A runs until 119, and B then fires in time. With the lag left at 3, the watch
+could wake at 120, and would miss B while A ran.
 
 **Narrower windows can keep the watch awake for good,** and so drain the battery, since no alarm is
 refused because of the limits. With a lag of 10, one-tick windows that come every 10 ticks do that,
@@ -162,6 +185,8 @@ whether they belong to one alarm or to several. An alarm on its own leaves time 
 window opens at least the lag plus the shortest sleep after the last one closes.
 
 ## A simulated year
+
+To see what the windows save, run this in the package's folder:
 
     stet build demo/main.stet -o tmp/demo && tmp/demo
 

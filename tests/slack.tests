@@ -33,6 +33,14 @@ test "with slack, the watch wakes early enough for two slow chores" {
   expect firmware.run(planner).log.join(" ") == "timer:994 994:a 999:b"
 }
 
+test "the README's worked example misses nothing with its slack, and misses B without it" {
+  (lag, log) = each((3 + 6, "timer:111 114:a 119:b"), (3, "timer:117 120:a 125:missed:b"))
+  limits = Limits { ..instant, lag, shortest_sleep: 2 }
+  planner = planner_with(2, limits, [once('a', 100, 120), once('b', 103, 120)])
+  firmware = Firmware { ..with_chore_times([5, 1]), delays: [3], may_miss: true }
+  expect firmware.run(planner).log.join(" ") == log
+}
+
 // These windows are wide enough, but they're added too near their ends.
 test "a window that's already open needs its slack from now" {
   (now, events) = each((994, "994:a 999:b"), (1000, "1000:a 1005:missed:b"))
