@@ -215,108 +215,68 @@ The slow watch was told to stay awake for 3,002 ms in all.
 
 ## What's proved and what's tested
 
-Proved of each call, for every capacity and any time, even one that's earlier than the last
-(wakeup.stet):
+These promises are proved for every capacity, and for any number of calls.
 
-- `next_wake` is the soonest deadline, and is none only if the table is empty.
-- `next_action` follows the five rules above, and the kept deadline changes just as it says there.
-- Every timer is within the limits, and at least the lag before every deadline.
-- When you're told to stay awake, the wait ends after now, passes no deadline, and is less than the
-  lag plus the shortest sleep.
-- `next_event` returns none only if no window has opened. If the most urgent alarm has opened, it
-  comes first. Alarms that are at or past their deadlines come before those that could wait.
-- An alarm that fires is inside its window. One that's reported missed has missed exactly as many
-  windows as the report says.
-- No window is reported twice, unless you move the alarm back to it. After an event, a one-off alarm
-  is gone. A repeating one goes on to its next window, or ends if the clock has no room for that.
-- Adding, moving, cancelling, bringing back or firing one alarm leaves all the others as they were.
-- A refusal changes nothing, and gives the first reason that applies. NOTES.md has the order for
-  `add` and `move`.
-- A valid alarm is accepted exactly when the table has room, whatever the limits are.
-- A cancel that finds its alarm remembers it as it was. An undo that succeeds forgets it, as does
-  `clear`, and no other call changes what's remembered.
-- An undo is refused only for its three reasons. Otherwise the alarm comes back with its chore and
-  its period, at the first of its windows that hasn't closed, under a handle that's new.
-- `set_limits` refuses only a shortest sleep of 0, or a longest that's less than the shortest. It
-  changes nothing but the limits, and no other call changes them.
-- `clear` leaves no alarm in the table, and keeps its capacity. So by the rules above, no earlier
-  alarm is reported or wakes the watch, and every slot can be used again.
-- Every call after setup finishes. No call panics on arguments that are in range, unless one slot is
-  used 2^63 times. Then it panics rather than revive a handle.
-- A window may be as wide and as far ahead, a period as long, and the hardware's limits as large, as
-  the clock allows. No call or type has a narrower limit than this page gives. That's proved from a
-  caller's side, in proved.stet.
+1. **Each alarm fires exactly once in each of its windows,** until you cancel, move or clear it, and
+   afresh once it's moved or brought back. You have to do as `next_action` says and wake within the
+   lag, or else never let your clock pass `next_wake`. You may wake early, change the limits or
+   other alarms, and set the clock back.
+2. **No alarm fires outside its window.** If you oversleep, the count of misses is exact.
+3. **The wake-ups are the fewest possible.** No plan serves the same windows in fewer than waking at
+   `next_wake` does. Slow hardware that does as it's told takes no more, apart from sleeps that the
+   longest sleep cuts short.
+4. **A stale handle is harmless for good.** It can't cancel or move anything, and no event names it.
+   Clearing empties the table, and makes every earlier handle stale.
+5. **A valid alarm is accepted exactly when there's room.** A call on one alarm leaves the others
+   alone. A refusal changes nothing, and gives the first reason that applies (see NOTES.md).
+6. **The advice on the lag and the windows works.** If you keep your limits, do as you're told and
+   wake within your hardware's own lag, slack prevents misses, and wide windows limit your waits as
+   it says. The advice on retries and on an alarm on its own isn't proved.
+7. **One cancel brings back one alarm at most.** No window that has fired or been reported missed
+   comes back, even if the clock does, unless you move the alarm to it.
+8. **`next_action`, the kept deadline, `next_wake`, `undo_cancel` and `set_limits` follow the rules
+   above,** and the most urgent alarm goes first once it's open. Every timer is within your limits,
+   and every wait is less than the lag plus the shortest sleep.
+9. **Every call after setup finishes, and so does every wake-up.** If nothing else changes, one
+   `now` gives at most twice as many events as there are alarms, and leaves none open. No call
+   panics within this page's ranges, unless one slot is used 2^63 times, when it panics rather than
+   revive a handle.
 
-Proved of a series of calls, of any length (proved.stet):
-
-- **Each alarm fires exactly once.** Suppose that you do as `next_action` says and never wake more
-  than the lag after your timer, or that your clock never passes `next_wake`, whether you're asleep
-  or busy. Then no alarm is missed, and one that you don't cancel, move or clear fires once in each
-  of its windows, however narrow. One that's moved or brought back does so from its new window. That
-  holds even if you wake early, change the limits or other alarms, or set the clock back, and for
-  alarms that you add after starting over.
-- **The events run out.** Keep calling `next_event` with the same `now`, and change nothing else. It
-  gives at most twice as many events as there are alarms. `next_wake` is then in the future, or
-  none.
-- **The wake-ups are the fewest possible.** Take the alarms in the table, repeating or not, and
-  their windows that close by any given time. Waking at `next_wake` serves them all, and no other
-  plan does so in fewer wake-ups.
-- **Slow hardware takes no more.** Doing as `next_action` says serves those same windows, however
-  late each wake-up is within the lag. It wakes no more often than any plan for instant hardware,
-  apart from sleeps that the longest sleep cuts short.
-- **Wide windows let the watch sleep.** Suppose that every window closes at least the lag plus the
-  shortest sleep after it opens, and that you do as you're told and keep your limits. Then your
-  waits between one sleep and the next add up to the lag at most, however early or late you woke.
-  You may add, move, cancel, undo or clear meanwhile, but give no alarm a window that's already
-  open. If chores take time, this holds for windows that are wider again by their total.
-- **Slack prevents misses.** Follow the advice on slack, keep your limits, do as you're told, and
-  wake no later than your hardware's own lag. Then no alarm is missed, however the chores' total is
-  shared out in each wake-up, and whatever you add, move, cancel, undo or clear.
-- **A stale handle is harmless.** The handle of an alarm that's over, cancelled or cleared can't
-  cancel or move anything, and no event names it, whatever calls come between.
-- **Starting over makes every earlier handle stale,** however often you fill and clear the table.
-- **One cancel brings back one alarm at most,** and none once the table has been cleared.
-- **No window that has fired, or been reported missed, comes back.** However often an alarm is
-  cancelled and brought back, each of its events is about a later window than all that were
-  reported before, even if the clock goes back. Moving the alarm starts that afresh.
-
-Where the proofs stop:
+The proofs have these limits.
 
 - **With narrow windows, nothing limits the total time awake.** Each wait is short, but one can
   follow another for ever, so few wake-ups needn't mean much sleep.
-- The two rules on the number of wake-ups assume that no alarm starts out past its deadline, that
-  nothing wakes you before your timer, and that you don't change the alarms or the limits meanwhile.
+- Promise 3 assumes that no alarm starts out past its deadline, that nothing wakes you before your
+  timer, and that you don't change the alarms or the limits meanwhile.
+- Only promise 6 allows for the time that calls and chores take, and it assumes that the clock only
+  goes forward. A chore that outlasts your slack, or a wait that overruns by a tick, can still make
+  an alarm `:missed`.
+- They take the time to be the `now` that you pass, and the alarms to be what `get` returns. Your
+  own loop, timer and clock aren't covered, and nor is a handle from another planner.
 - The proofs are for chores of `Int`, though the planner never looks inside a chore. Your release
   doesn't have to repeat them, so `stet add` counts the guards that they cover as unproved.
 - Firmware that says `must not panic` can't call `next_event`, `cancel` or `clear`, because of the
   panic after 2^63 uses of a slot. `must only panic explicitly` is fine.
-- They take "the alarms in the table" to be what `get` returns, and don't cover a handle from
-  another planner.
-- Apart from the two rules that allow for chores' time, they take calls and chores to be instant,
-  and staying awake to end on the very tick. A chore that takes longer than the slack that you left,
-  or a wait that overruns, can still make an alarm `:missed`.
-- "Inside its window" is about the `now` that you pass. Your own loop, timer and clock aren't
-  covered.
 
-Checked by the compiler: no call but `new` allocates, as the calls are built in this project. To
-check that in your firmware, put `claim never allocates` on the function that calls them. No program
-can copy a planner (test/copy.sh).
+The compiler checks that no program copies a planner, and that no call but `new` allocates, as the
+calls are built in this project. To check that in your firmware, put `claim never allocates` on the
+function that calls them.
 
-Only tested: the text of each refusal (wakeup.tests), the demo and its figures (test/year.sh), that
-firmware can be released, with each call, five kinds of chore or a wrapper for C (test/release.sh),
-and that an undo is quick however long ago the cancel was (test/largest_undo.stet, which brings back
-65,536 alarms 2^62 windows later). Other tests back up the proofs, in case a claim says the wrong
-thing:
+Four things are only tested: that firmware can be released (with each call, five kinds of chore or a
+wrapper for C), that an undo is quick however old the cancel is, each refusal's text, and the demo's
+figures. In case a claim says the wrong thing, other tests compare every call with a plain list, and
+the wake-ups with a search of every plan on small cases.
 
-- tests/model.tests compares every call with a plain list, on a clock that can go back.
-- tests/fewest.tests compares the wake-ups with a search of every plan, for all 65,780 choices of up
-  to five windows on six ticks, and for generated cases with repeats, moves and cancellations. It
-  does so for slow hardware too, with any three windows on eight ticks, and with generated limits,
-  delays and early wake-ups.
-- tests/awake.tests adds up the waits, for a day of repeats or retries and for generated alarms.
-- tests/slack.tests follows the advice on slack, with generated chores and hardware.
-- test/largest.stet fills 65,536 slots, and checks that each alarm fires once, in the fewest
-  wake-ups, and in no more on slow hardware. test/largest_clear.stet clears that many, and tries
-  every old handle on the new alarms.
+## Working on the package
 
-Checked at run time: a negative time or limit, or a capacity out of range, panics in the caller.
+To check a change, run `stet prove --thorough` and then `stet test --thorough --scripts`. NOTES.md
+has the rules that it must keep.
+
+| Where | What's there |
+|-|-|
+| wakeup.stet | The planner, with the claims about each single call |
+| tournament.stet | The tree that finds the soonest deadline or opening |
+| laws/ | The claims about a series of calls, by subject. proved.stet imports them, and a new call has to be added to firmware.stet and ranges.stet |
+| wakeup.tests, tests/ | The tests, by subject. They share helpers.tests, and the loop in firmware.tests |
+| test/ | Scripts that release firmware, try to copy a planner, run the year and fill 65,536 slots |
+| demo/ | The simulated year |
