@@ -86,7 +86,8 @@ opens, and stays awake for it:
   share that wake-up.
 - **A repeating alarm** has a `period`, which has to be more than `latest - earliest`. It keeps one
   slot and one handle until you cancel it or clear the table, and doesn't drift. Windows that you
-  slept through come as one `:missed`, with their count.
+  slept through come as one `:missed`, with their count. It ends if the clock has no room for its
+  next window.
 - **Moving or cancelling an overdue alarm** drops the misses that haven't been reported. Take its
   event first if you need them.
 - **To start over,** as when the watch is unpaired or reset, call `clear` and keep the same planner.
@@ -221,7 +222,8 @@ These promises are proved for every capacity, and for any number of calls.
    afresh once it's moved or brought back. You have to do as `next_action` says and wake within the
    lag, or else never let your clock pass `next_wake`. You may wake early, change the limits or
    other alarms, and set the clock back.
-2. **No alarm fires outside its window.** If you oversleep, the count of misses is exact.
+2. **No alarm fires outside its window.** If you oversleep, the count of misses is exact. No window
+   is reported twice, unless you move the alarm back to it.
 3. **The wake-ups are the fewest possible.** No plan serves the same windows in fewer than waking at
    `next_wake` does. Slow hardware that does as it's told takes no more, apart from sleeps that the
    longest sleep cuts short.
@@ -236,7 +238,7 @@ These promises are proved for every capacity, and for any number of calls.
    comes back, even if the clock does, unless you move the alarm to it.
 8. **`next_action`, the kept deadline, `next_wake`, `undo_cancel` and `set_limits` follow the rules
    above,** and the most urgent alarm goes first once it's open. Every timer is within your limits,
-   and every wait is less than the lag plus the shortest sleep.
+   and each wait that you stay awake for is less than the lag plus the shortest sleep.
 9. **Every call after setup finishes, and so does every wake-up.** If nothing else changes, one
    `now` gives at most twice as many events as there are alarms, and leaves none open. No call
    panics within this page's ranges, unless one slot is used 2^63 times, when it panics rather than
